@@ -1,0 +1,23 @@
+# Notes
+
+## Open questions about the spec
+- **How many pits are required?** SPEC.md gives no number. Each deposit has its own, which is 6
+  unless its creator asks for more. It can't be less, because the fit has six unknowns.
+- **Does a pit with no deposit in it shape the fit?** Here it doesn't. It's kept and listed, but the
+  fit works on the logarithm of thickness, and only pits above zero contribute.
+- **Is "strictly decreasing" a rule for requests too?** Here it is. Thicknesses that are out of order
+  or repeated are refused, and not sorted.
+- **Who may do what?** Everyone with a token reads every deposit, and any volcanologist records or
+  corrects any deposit's pits.
+
+## Rules that must always hold
+1. The axis bearing is in tenths of a degree, from 0 up to but not including 3600.
+2. Contours are listed from thickest to thinnest, and no thickness comes twice.
+3. Each contour's ellipse lies wholly inside the next thinner one's.
+4. A deposit is fitted only when it has its required number of pits above zero. Otherwise I'm told
+   exactly how many more it needs.
+5. I never get a stale fit: it comes from the deposit's pits as they are now, and names the ones
+   that contributed.
+6. A fit is reused until one of its own deposit's pits changes. Work on another deposit doesn't
+   cost me mine.
+7. A pit that I recorded is never lost, counted twice, or changed by work on another pit.
