@@ -1,0 +1,40 @@
+// The tables.
+import server/db
+import server/idempotency_sql
+
+pub type Migrations {}
+
+// At startup the server runs any of these that it hasn't run before. To change a table, add a step
+// at the end, and never edit one that has run.
+pub Migrations is db.Schema {
+  steps = [
+    // Another app has another id, so neither starts on the other's database. Only change it if you
+    // copy this project to begin a new app.
+    db.app_id("1fe2156714ec394e"),
+    idempotency_sql.create_table,
+    db.step(
+      "create_account",
+      """
+        create table account (
+          id bigserial primary key,
+          name text not null,
+          role text not null,
+          token_hash bytea unique);
+        insert into account (name, role) values ('admin', 'staff')
+        """,
+    ),
+    // A deposit's easting and northing are those of its vent.
+    db.step(
+      "create_deposit",
+      """
+        create table deposit (
+          id bigserial primary key,
+          name text not null unique,
+          easting_m bigint not null,
+          northing_m bigint not null,
+          required_pits bigint not null,
+          contours_mm numeric(9, 2)[] not null)
+        """,
+    ),
+  ]
+}
