@@ -5,7 +5,7 @@ import json { Json }
 import keys
 import sql { Row }
 import server/auth
-import server/http { Staff }
+import server/http { SignedIn, Staff }
 import server/row_ids
 import server/tables
 import server/verbs
@@ -64,6 +64,8 @@ pub Deposits is row_ids.Table {
 pub fn accounts_for_staff(staff: Staff<Text>) -> sql.Writable<Accounts, sql.Everyone> {
   Accounts.whole().for_staff(staff)
 }
+
+pub fn readable_deposits(_: SignedIn<Text>) -> sql.Rows<Deposits> { Deposits.rows().read_only() }
 
 pub fn writable_deposits(_: Volcanologist) -> sql.Writable<Deposits, sql.Everyone> {
   Deposits.rows()

@@ -2,14 +2,19 @@
 import error
 import json { Json }
 import sql { Row }
-import server/db { Tx }
-import server/http { Created }
+import server/db { Page, Tx }
+import server/http { Created, SignedIn }
+import server/owned
 import server/row_ids { Id }
 import server/verbs { Verbs }
 import ./access { Deposits, Volcanologist }
 import ./measures { Contours, Position }
 
-pub fn add_routes(edit router: http.Router<Text>) { router.change("POST /deposits", add_deposit) }
+pub fn add_routes(edit router: http.Router<Text>) {
+  router.change("POST /deposits", add_deposit)
+  router.read("GET /deposits", list_deposits)
+  router.query("GET /deposits/:deposit_id", show_deposit)
+}
 
 // The fit has six unknowns, so fewer pits can't settle it.
 const least_required_pits = 6
@@ -45,4 +50,12 @@ fn add_deposit(caller: Volcanologist, edit tx: Tx, new: NewDeposit) -> Created<D
       """)
       else fail error.conflict("Another deposit has that name.", code: "name_taken")
   )
+}
+
+fn list_deposits(caller: SignedIn<Text>, paging: owned.Wanted<100>) -> Page<Deposit> {
+  db.page<Deposit>(access.readable_deposits(caller), "id", paging.page())
+}
+
+fn show_deposit(caller: SignedIn<Text>, edit tx: Tx, deposit_id: Int) -> Deposit {
+  error.found(tx.find<Deposit>(access.readable_deposits(caller), deposit_id))
 }

@@ -72,3 +72,17 @@ test "a deposit's contours have to fall strictly, and it has to require enough p
     }
   })
 }
+
+test "a researcher reads every deposit, and a stranger none" {
+  with_server(() => {
+    (first, second) = (post_deposit(admin(), "Unit A"), post_deposit(admin(), "Unit B"))
+    bo = add_account("bo", :researcher)
+    expect bo.get("/deposits/{second.int_at("id")}").body == second.body
+    expect bo.get("/deposits/99").status() == 404
+
+    page = bo.get("/deposits?limit=1")
+    expect page.json_at("items") == "[{first.body}]"
+    expect bo.get("/deposits?after={page.text_at("next")}").json_at("items") == "[{second.body}]"
+    for path in ["/deposits", "/deposits/1"] { expect anonymous().get(path).status() == 401 }
+  })
+}
