@@ -61,6 +61,16 @@ pub Deposits is row_ids.Table {
   fn column() -> row_ids.Column { Deposits.whole().ids_in("id") }
 }
 
+// No function here lets a statement write pits. They only change under their deposit's lock, in
+// survey.stet.
+pub type Pits {}
+Pits is tables.Shared { name = "pit" }
+
+pub Pits is row_ids.Table {
+  Key = Int
+  fn column() -> row_ids.Column { Pits.whole().ids_in("id") }
+}
+
 pub fn accounts_for_staff(staff: Staff<Text>) -> sql.Writable<Accounts, sql.Everyone> {
   Accounts.whole().for_staff(staff)
 }
@@ -70,3 +80,5 @@ pub fn readable_deposits(_: SignedIn<Text>) -> sql.Rows<Deposits> { Deposits.row
 pub fn writable_deposits(_: Volcanologist) -> sql.Writable<Deposits, sql.Everyone> {
   Deposits.rows()
 }
+
+pub fn readable_pits(_: SignedIn<Text>) -> sql.Rows<Pits> { Pits.rows().read_only() }

@@ -1,5 +1,6 @@
 // The tables.
 import server/db
+import server/db_group
 import server/idempotency_sql
 
 pub type Migrations {}
@@ -34,6 +35,21 @@ pub Migrations is db.Schema {
           northing_m bigint not null,
           required_pits bigint not null,
           contours_mm numeric(9, 2)[] not null)
+        """,
+    ),
+    db_group.create_table,
+    db.step(
+      "create_pit",
+      """
+        create table pit (
+          id bigserial primary key,
+          deposit_id bigint not null references deposit,
+          label text not null,
+          easting_m bigint not null,
+          northing_m bigint not null,
+          thickness_mm numeric(9, 2) not null check (thickness_mm >= 0),
+          unique (deposit_id, label));
+        create index pit_by_deposit on pit (deposit_id, id)
         """,
     ),
   ]

@@ -13,7 +13,7 @@ import ./measures { Contours, Position }
 pub fn add_routes(edit router: http.Router<Text>) {
   router.change("POST /deposits", add_deposit)
   router.read("GET /deposits", list_deposits)
-  router.query("GET /deposits/:deposit_id", show_deposit)
+  router.query("GET /deposits/:deposit_id", load)
 }
 
 // The fit has six unknowns, so fewer pits can't settle it.
@@ -56,6 +56,6 @@ fn list_deposits(caller: SignedIn<Text>, paging: owned.Wanted<100>) -> Page<Depo
   db.page<Deposit>(access.readable_deposits(caller), "id", paging.page())
 }
 
-fn show_deposit(caller: SignedIn<Text>, edit tx: Tx, deposit_id: Int) -> Deposit {
+pub fn load(caller: SignedIn<Text>, edit tx: Tx, deposit_id: Int) -> Deposit {
   error.found(tx.find<Deposit>(access.readable_deposits(caller), deposit_id))
 }

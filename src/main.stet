@@ -12,10 +12,12 @@ import ./access { Role }
 import ./accounts
 import ./database
 import ./deposits
+import ./pits
 
 fn add_routes(edit router: http.Router<Text>) {
   accounts.add_routes(edit router)
   deposits.add_routes(edit router)
+  pits.add_routes(edit router)
   router.health("/healthz", () => true)
 }
 
@@ -34,9 +36,9 @@ fn main() {
   // Check the settings first, since a migration can't be undone.
   http_config.validate(host)
 
-  // Transactions behave as if they ran one at a time, across all copies of the server. So what a
-  // handler has checked is still true when it commits.
-  var opened = db.open_from_settings(db.all_serializable())
+  // A whole field party may write to one deposit at once. Its lock makes them take turns, where
+  // serializable transactions would conflict and run again.
+  var opened = db.open_from_settings(db.all_read_committed())
   opened.migrate<database.Migrations>()
 
   // Up to four cores serve requests. They share what's created above.

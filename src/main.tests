@@ -86,3 +86,72 @@ test "a researcher reads every deposit, and a stranger none" {
     for path in ["/deposits", "/deposits/1"] { expect anonymous().get(path).status() == 401 }
   })
 }
+
+// Returns the new deposit's path.
+fn add_deposit(name: Str) -> Text { "/deposits/{post_deposit(admin(), name).int_at("id")}" }
+
+// The pit's place is given from the vent.
+fn pit_json(label: Str, east_m: Int, north_m: Int, thickness_mm: Str) -> Text {
+  position = json.object().int("easting_m", 500_000 + east_m).int("northing_m", 4_000_000 + north_m)
+  fields = "\"position\":{position.finish()},\"thickness_mm\":{thickness_mm}"
+  "\{\"label\":{json.quote(label)},{fields}}"
+}
+
+test "a pit is recorded once, in its own deposit, and outlasts a restart" {
+  with_server(() => {
+    (unit_a, unit_b) = (add_deposit("Unit A"), add_deposit("Unit B"))
+    (ann, bo) = (add_account("ann", :volcanologist), add_account("bo", :researcher))
+    pit = pit_json("P1", 1_000, -200, "12.5")
+    added = ann.post("{unit_a}/pits", pit)
+    expect added.status() == 201 and added.json_at("thickness_mm") == "12.50"
+    expect ann.post("{unit_a}/pits", pit).status() == 409
+    expect bo.post("{unit_b}/pits", pit).status() == 403
+    expect ann.post("/deposits/99/pits", pit).status() == 404
+
+    kill()
+    start([])
+    expect bo.get("{unit_a}/pits").json_at("items") == "[{added.body}]"
+    expect bo.get("{unit_b}/pits").json_at("items") == "[]"
+    expect bo.get("/deposits/99/pits").status() == 404
+    expect anonymous().get("{unit_a}/pits").status() == 401
+    expect ann.post("{unit_b}/pits", pit).status() == 201
+  })
+}
+
+test "a measurement that's out of range is refused" {
+  with_server(() => {
+    deposit = add_deposit("Unit A")
+    for pit in [
+      pit_json("", 0, 0, "1"),
+      pit_json("P1", 19_500_001, 0, "1"),
+      pit_json("P1", 0, -24_000_001, "1"),
+      pit_json("P1", 0, 0, "-0.01"),
+      pit_json("P1", 0, 0, "0.001"),
+      pit_json("P1", 0, 0, "1000000.01"),
+    ] {
+      expect admin().post("{deposit}/pits", pit).status() == 400
+    }
+  })
+}
+
+test "pits that are sent at once are all kept, and a label only once" {
+  with_server(() => {
+    (deposit, labels) = (add_deposit("Unit A"), ["P1", "P1", "P2", "P3"])
+    statuses = simulate(only: [], () => tasks.map_index(labels.size, i => {
+      admin().post("{deposit}/pits", pit_json(labels[i], i, 0, "5")).status()
+    }))
+
+    expect statuses.sorted() == [201, 201, 201, 409]
+    expect admin().get("{deposit}/pits").int_at("items.size") == 3
+  })
+}
+
+test "a retry doesn't record a pit twice, even if a reply is lost" {
+  with_server(() => {
+    (deposit, pit) = (add_deposit("Unit A"), pit_json("P1", 0, 0, "5"))
+    client = admin().with_header("idempotency-key", "k")
+    _ = simulate(only: [:lost_reply], () => client.post("{deposit}/pits", pit))
+    expect client.post("{deposit}/pits", pit).status() == 201
+    expect admin().get("{deposit}/pits").int_at("items.size") == 1
+  })
+}

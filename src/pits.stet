@@ -1,0 +1,53 @@
+// The routes for a deposit's pits.
+import json { Json }
+import sql { Row }
+import server/db { Tx }
+import server/db_group
+import server/http { Created, SignedIn }
+import server/row_ids { Id }
+import server/verbs { Verbs }
+import ./access { Pits, Volcanologist }
+import ./deposits
+import ./measures { Position, Thickness }
+import ./survey { Pit }
+
+pub fn add_routes(edit router: http.Router<Text>) {
+  router.query("GET /deposits/:deposit_id/pits", list_pits)
+  router.change("POST /deposits/:deposit_id/pits", add_pit)
+}
+
+pub data SavedPit is Json, Row {
+  id: Id<Pits>,
+  label: Text,
+  position: Position,
+  thickness_mm: Thickness,
+}
+
+fn SavedPit.new(id: Int, pit: Pit) -> SavedPit {
+  SavedPit {
+    id: Id<Pits>(id),
+    label: pit.label,
+    position: pit.position,
+    thickness_mm: pit.thickness_mm,
+  }
+}
+
+// Returns all of a deposit's pits, in the order of their ids.
+pub fn load(caller: SignedIn<Text>, edit tx: Tx, deposit_id: Int) -> List<SavedPit> {
+  tx.all<SavedPit>("""
+    select * from {access.readable_pits(caller)} where deposit_id = {deposit_id} order by id
+    """)
+}
+
+data PitList is Json { items: List<SavedPit> }
+
+fn list_pits(caller: SignedIn<Text>, edit tx: Tx, deposit_id: Int) -> PitList {
+  deposit = deposits.load(caller, edit tx, deposit_id)
+  PitList { items: load(caller, edit tx, deposit.id.value) }
+}
+
+fn add_pit(caller: Volcanologist, edit tx: Tx, deposit_id: Int, pit: Pit) -> Created<SavedPit> {
+  id = db_group.next_id(edit tx, "pit (id)")
+  survey.update(edit tx, caller, deposit_id, locked => locked.add(id, pit))
+  Created(SavedPit(id, pit))
+}

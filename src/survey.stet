@@ -1,0 +1,61 @@
+// A deposit's pits as one value, and the changes that can be made to them.
+import error
+import json { Json }
+import sql { Row }
+import server/db { Tx }
+import server/db_group
+import ./access { Volcanologist }
+import ./deposits { RequiredPits, max_pits }
+import ./measures { Position, Thickness }
+
+// The pit's name in the field notes.
+type Label = Text where 1 <= it.char_count() <= 100
+
+pub data Pit is Json, Row { label: Label, position: Position, thickness_mm: Thickness }
+
+// A change only needs to know that the deposit exists, but a row has to have a column.
+data DepositRow is Row { required_pits: RequiredPits }
+
+pub type Survey { deposit: DepositRow? = none, pits: Map<Int, Pit> = Map() }
+
+fn Survey.tables(edit self, edit tables: db_group.Tables) {
+  tables.row("deposit (id)", edit @deposit)
+  tables.rows("pit (deposit_id, id)", edit @pits)
+}
+
+fn Survey.is_valid(self) -> Bool { @pits.size <= max_pits }
+
+// Locks a deposit with its pits until the transaction ends, and saves what `change` does to them.
+pub fn update(
+  edit tx: Tx,
+  _: Volcanologist,
+  deposit_id: Int,
+  change: pure fn(edit Survey) fails error.Error,
+) {
+  key = db_group.key(["{deposit_id}"])
+  _ = db_group.update(edit tx, key, Survey {}, Survey.tables, Survey.is_valid, survey => {
+    if survey.deposit is none { fail error.not_found() }
+    change(edit survey)
+  })
+}
+
+// Refusing a label that's in use keeps a pit that's sent twice from being counted twice.
+pub fn Survey.add(edit self, id: Int, pit: Pit) {
+  require not @pits.has(id)
+
+  claim succeeds
+    == ((old @pits).size < max_pits and every _, other in old @pits { other.label != pit.label })
+  claim if succeeds { @pits.get(id) == some(pit) }
+  claim every other: Int { other == id or @pits.get(other) == (old @pits).get(other) }
+
+  if @pits.any((_, other) => other.label == pit.label) { fail label_taken() }
+  if @pits.size >= max_pits {
+    fail error.conflict("This deposit can't have any more pits.", code: "too_many_pits")
+  }
+
+  @pits[id] = pit
+}
+
+fn label_taken() -> error.Error {
+  error.conflict("Another of this deposit's pits has that label.", code: "label_taken")
+}
