@@ -155,3 +155,27 @@ test "a retry doesn't record a pit twice, even if a reply is lost" {
     expect admin().get("{deposit}/pits").int_at("items.size") == 1
   })
 }
+
+test "a pit is corrected or removed only through its own deposit, and the others stay" {
+  with_server(() => {
+    (unit_a, unit_b) = (add_deposit("Unit A"), add_deposit("Unit B"))
+    id = admin().post("{unit_a}/pits", pit_json("P1", 0, 0, "5")).int_at("id")
+    other = admin().post("{unit_a}/pits", pit_json("P2", 0, 0, "6"))
+    (path, correction) = ("{unit_a}/pits/{id}", pit_json("P1", 10, 20, "50"))
+
+    bo = add_account("bo", :researcher)
+    expect bo.put(path, correction).status() == 403 and bo.delete(path).status() == 403
+    expect admin().put("{unit_b}/pits/{id}", correction).status() == 404
+    expect admin().delete("{unit_b}/pits/{id}").status() == 404
+    expect admin().put(path, pit_json("P2", 0, 0, "5")).status() == 409
+
+    corrected = admin().put(path, correction)
+    expect corrected.json_at("thickness_mm") == "50.00"
+    expect corrected.int_at("position.easting_m") == 500_010
+    expect bo.get("{unit_a}/pits").json_at("items") == "[{corrected.body},{other.body}]"
+
+    expect admin().delete(path).status() == 204
+    expect admin().delete(path).status() == 404 and admin().put(path, correction).status() == 404
+    expect bo.get("{unit_a}/pits").json_at("items") == "[{other.body}]"
+  })
+}

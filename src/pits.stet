@@ -14,6 +14,8 @@ import ./survey { Pit }
 pub fn add_routes(edit router: http.Router<Text>) {
   router.query("GET /deposits/:deposit_id/pits", list_pits)
   router.change("POST /deposits/:deposit_id/pits", add_pit)
+  router.change("PUT /deposits/:deposit_id/pits/:id", correct_pit)
+  router.change("DELETE /deposits/:deposit_id/pits/:id", remove_pit)
 }
 
 pub data SavedPit is Json, Row {
@@ -50,4 +52,14 @@ fn add_pit(caller: Volcanologist, edit tx: Tx, deposit_id: Int, pit: Pit) -> Cre
   id = db_group.next_id(edit tx, "pit (id)")
   survey.update(edit tx, caller, deposit_id, locked => locked.add(id, pit))
   Created(SavedPit(id, pit))
+}
+
+fn correct_pit(caller: Volcanologist, edit tx: Tx, deposit_id: Int, id: Int, pit: Pit) -> SavedPit {
+  survey.update(edit tx, caller, deposit_id, locked => locked.correct(id, pit))
+  SavedPit(id, pit)
+}
+
+// This is the correction for a pit that was recorded in the wrong deposit.
+fn remove_pit(caller: Volcanologist, edit tx: Tx, deposit_id: Int, id: Int) {
+  survey.update(edit tx, caller, deposit_id, locked => locked.remove(id))
 }

@@ -56,6 +56,29 @@ pub fn Survey.add(edit self, id: Int, pit: Pit) {
   @pits[id] = pit
 }
 
+pub fn Survey.correct(edit self, id: Int, pit: Pit) {
+  claim succeeds
+    == ((old @pits).has(id)
+      and every other_id, other in old @pits { other_id == id or other.label != pit.label })
+  claim if succeeds { @pits.get(id) == some(pit) }
+  claim every other: Int { other == id or @pits.get(other) == (old @pits).get(other) }
+
+  if not @pits.has(id) { fail error.not_found() }
+  if @pits.any((other_id, other) => other_id != id and other.label == pit.label) {
+    fail label_taken()
+  }
+
+  @pits[id] = pit
+}
+
+pub fn Survey.remove(edit self, id: Int) {
+  claim succeeds == (old @pits).has(id)
+  claim not @pits.has(id)
+  claim every other: Int { other == id or @pits.get(other) == (old @pits).get(other) }
+
+  if @pits.swap_remove(id) is none { fail error.not_found() }
+}
+
 fn label_taken() -> error.Error {
   error.conflict("Another of this deposit's pits has that label.", code: "label_taken")
 }
