@@ -1,0 +1,22 @@
+// Compass bearings, clockwise from the map grid's north.
+import math { tau }
+
+const full_turn = 3_600
+
+// In tenths of a degree.
+pub type Bearing = Int where 0 <= it < full_turn
+
+// Returns the bearing that's nearest to an angle, which may be negative or several turns.
+pub fn from_radians(angle: F64) -> Bearing {
+  claim 0 <= result < 3_600
+
+  // Round before wrapping, or 359.96 degrees would become 3600.
+  tenths(angle).floor_mod(full_turn)
+}
+
+// Returns an angle in tenths of a degree.
+pub fn tenths(radians: F64) -> Int {
+  (radians / tau * F64(full_turn)).round().to_int() else panic("a fit's angles are finite")
+}
+
+pub fn to_radians(bearing: Bearing) -> F64 { F64(bearing) / F64(full_turn) * tau }
