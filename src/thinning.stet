@@ -1,0 +1,178 @@
+// Fits how a deposit thins away from its vent. Its isopachs are taken to be copies of one ellipse,
+// scaled about the vent, and the one whose semi-major axis is `a` has the thickness
+//
+//     vent thickness * exp(-decay * (a / scale) ^ exponent)
+//
+// The six unknowns are the vent thickness, the decay, the exponent, and the ellipse's bearing,
+// offset and width. They minimize the squared error in the logarithm of the pits' thicknesses.
+import json { Json }
+import math { pi, tau }
+import extra/dual { Dual, Elementary }
+import ./bearing { Bearing }
+import ./ellipses { Reach, Shape }
+import ./least_squares { Estimate }
+import ./measures { Position, Thickness, max_distance_m }
+
+pub data Sample is Json { position: Position, thickness_mm: Thickness }
+
+pub type Thinning {
+  pub readonly bearing: Bearing,
+  // One standard error, in tenths of a degree. It's 1800 if the pits say nothing of the direction.
+  pub readonly bearing_error: Int,
+  pub readonly shape: Shape,
+  // The root mean square of the pits' errors in the logarithm of thickness.
+  pub readonly misfit: F64,
+  log_vent_thickness: F64,
+  decay: F64,
+  exponent: F64,
+  scale_m: F64,
+}
+
+pub Thinning is Json
+
+pub type Extent = reaches(Reach) | too_thick | too_wide
+
+// Returns how far the isopach of this thickness reaches, or why there's none.
+pub fn Thinning.extent(self, thickness: Thickness) -> Extent {
+  require thickness > 0
+
+  fall = @log_vent_thickness - log_of(thickness)
+  if fall <= 0.0 { return :too_thick }
+  reach_m = @scale_m * (fall / @decay).pow(1.0 / @exponent)
+  :reaches(reach_m.round().to_int(low: 0, high: max_distance_m) else return :too_wide)
+}
+
+const unknown_count = 6
+const bearing_unknown = 0
+type Slope = Dual<F64, unknown_count>
+type Minimum = Estimate<unknown_count>
+
+// The error can have several minima, so the search starts from this many bearings.
+const start_count = 8
+
+// How hard the search is drawn to a moderate decay and shape. It's enough to keep the answer finite
+// when the pits are all in one spot or one line, and too little to matter when they're spread out.
+const prior_weight = 0.1
+
+// A few pits can fit well by luck, so the bearing's error takes each to be at least 20% off.
+const min_noise = 0.2
+
+pub fn fit(vent: Position, samples: [Sample]) -> Thinning {
+  require not samples.is_empty() and samples.all(sample => sample.thickness_mm > 0)
+
+  scale_m = typical_distance_m(vent, samples)
+  points = samples.map(sample => Point(vent, scale_m, sample))
+  minima = search(points)
+  best = minima.min_by(minimum => minimum.sum_of_squares) else panic("there are several starts")
+  model = Model.from_unknowns(best.unknowns)
+  squared_error = model.errors(points).sum(error => error * error)
+  Thinning {
+    bearing: bearing.from_radians(model.angle),
+    bearing_error: bearing_error(best, minima, noise(squared_error, points.size)),
+    shape: Shape { offset: thousandths(model.offset), width: thousandths(model.width) },
+    misfit: (squared_error / F64(points.size)).sqrt(),
+    log_vent_thickness: model.log_vent_thickness,
+    decay: model.decay,
+    exponent: model.exponent,
+    scale_m,
+  }
+}
+
+fn search(points: [Point]) -> List<Minimum> {
+  mean = points.sum(point => point.log_thickness) / F64(points.size)
+  List.filled_by(start_count, i => {
+    start = [tau * F64(i) / F64(start_count), mean + 1.0, 0.0, 0.0, 0.0, 0.0]
+    least_squares.minimize(start, unknowns => residuals(unknowns, points))
+  })
+}
+
+// The bearing and the vent thickness have no moderate value, so they get no prior.
+fn residuals(unknowns: [Slope; unknown_count], points: [Point]) -> List<Slope> {
+  priors = unknowns[2..].map(unknown => unknown * prior_weight)
+  Model.from_unknowns(unknowns).errors(points) + priors
+}
+
+// Estimates the standard deviation of a pit's logarithm of thickness.
+fn noise(squared_error: F64, point_count: Int) -> F64 {
+  max((squared_error / F64(max(point_count - unknown_count, 1))).sqrt(), min_noise)
+}
+
+// The variance only describes the best minimum's surroundings. With few pits, or a line of them,
+// another bearing may fit almost as well, and then the error has to reach it too.
+fn bearing_error(best: Minimum, minima: [Minimum], deviation: F64) -> Int {
+  local = deviation * best.variance(bearing_unknown).sqrt()
+  var radians = if local < pi { local } else { pi }  // A NaN gives half a turn too.
+  for rival in minima {
+    if rival.sum_of_squares > best.sum_of_squares + (2.0 * deviation).powi(2) { continue }
+    turn = rival.unknowns[bearing_unknown] - best.unknowns[bearing_unknown]
+    radians = max(radians, turn.cos().acos())
+  }
+
+  bearing.tenths(radians)
+}
+
+// ## The model
+
+// A sample, placed from the vent in units of the scale, so that the search works alike at any size.
+data Point { east: F64, north: F64, log_thickness: F64 }
+
+fn Point.new(vent: Position, scale_m: F64, sample: Sample) -> Point {
+  Point {
+    east: F64(sample.position.easting_m - vent.easting_m) / scale_m,
+    north: F64(sample.position.northing_m - vent.northing_m) / scale_m,
+    log_thickness: log_of(sample.thickness_mm),
+  }
+}
+
+// It's at least a meter, since every pit may be at the vent.
+fn typical_distance_m(vent: Position, samples: [Sample]) -> F64 {
+  total =
+    samples.map(sample => Point(vent, 1.0, sample)).sum(point => point.east.hypot(point.north))
+  max(total / F64(samples.size), 1.0)
+}
+
+// `angle` is the bearing in radians. `offset` and `width` are shares of the semi-major axis.
+data Model<T> { angle: T, log_vent_thickness: T, decay: T, exponent: T, offset: T, width: T }
+
+// Any unknowns give a deposit that thins outward, with the vent inside every isopach. So the search
+// needs no constraints.
+fn Model.from_unknowns<T: Elementary>(unknowns: [T; unknown_count]) -> Model<T> {
+  [angle, log_vent_thickness, log_decay, exponent, offset, width] = unknowns
+  Model {
+    angle,
+    log_vent_thickness,
+    decay: log_decay.exp(),
+    exponent: between(0.2, 2.2, exponent),
+    offset: between(0.0, 0.99, offset),
+    width: between(0.02, 1.0, width),
+  }
+}
+
+// Maps all numbers smoothly into a range, with zero at its middle.
+fn between<T: Elementary>(low: F64, high: F64, free: T) -> T {
+  (free.tanh() + 1.0) * ((high - low) / 2.0) + low
+}
+
+// Returns how far the model is from each point, in the logarithm of thickness.
+fn Model.errors<T: Elementary>(self, points: [Point]) -> List<T> {
+  (sin, cos) = @angle.sin_cos()
+  squeeze = 1.0 - @offset * @offset
+  stretch = squeeze / (@width * @width)
+  points.map(point => {
+    at_vent = @log_vent_thickness - point.log_thickness
+    if point.east == 0.0 and point.north == 0.0 { return at_vent }  // The root has no slope here.
+
+    along = sin * point.east + cos * point.north
+    across = cos * point.east - sin * point.north
+
+    // This solves (along - offset * a)^2 + (across / width)^2 = a^2 for the point's isopach.
+    semi_major = ((along * along + stretch * across * across).sqrt() - @offset * along) / squeeze
+    at_vent - @decay * (semi_major.ln() * @exponent).exp()
+  })
+}
+
+fn log_of(thickness: Thickness) -> F64 { F64(thickness).ln() }
+
+fn thousandths(share: F64) -> Int {
+  (share * 1_000.0).round().to_int() else panic("a fit's shape is finite")
+}

@@ -1,0 +1,108 @@
+import random
+
+const vent = Position { easting_m: 500_000, northing_m: 4_000_000 }
+
+fn sample_at(east_m: F64, north_m: F64, thickness_mm: F64) -> Sample {
+  easting_m = vent.easting_m + (east_m.round().to_int() else panic("it's finite"))
+  northing_m = vent.northing_m + (north_m.round().to_int() else panic("it's finite"))
+  hundredths = (thickness_mm * 100.0).round().to_int() else panic("it's finite")
+  Sample {
+    position: Position { easting_m, northing_m },
+    thickness_mm: measures.Millimeters.units(hundredths),
+  }
+}
+
+// A made-up deposit. It's 2 m thick at the vent, and e times thinner at a semi-major axis of 4 km.
+data Truth { degrees: F64, offset: F64 = 0.7, width: F64 = 0.5, exponent: F64 = 1.0 }
+
+// Walks around known isopachs, so it shares no formula with the model's search for a pit's isopach.
+// Each thickness is off by a factor of up to e to the power of `noise`.
+fn Truth.dig(self, count: Int, noise: F64, seed: Int = 1) -> List<Sample> {
+  var rng = random.new(seed), samples = List<Sample>()
+  (sin, cos) = (@degrees.to_radians().sin(), @degrees.to_radians().cos())
+  for _ in 0..count {
+    (semi_major_m, turn) = (500.0 + 12_000.0 * rng.float(), tau * rng.float())
+    along = semi_major_m * (@offset + turn.cos())
+    across = semi_major_m * @width * turn.sin()
+    fall = (semi_major_m / 4_000.0).pow(@exponent) + noise * (2.0 * rng.float() - 1.0)
+    samples.push(
+      sample_at(along * sin + across * cos, along * cos - across * sin, 2_000.0 * (-fall).exp())
+    )
+  }
+
+  samples
+}
+
+fn tenths_apart(a: Int, b: Int) -> Int { min((a - b).floor_mod(3_600), (b - a).floor_mod(3_600)) }
+
+test "exact pits give back the deposit, whichever way the wind blew" {
+  tenths = each(0, 225, 900, 1_573, 1_800, 2_700, 3_599)
+  (offset, width, exponent) = each((0.7, 0.5, 1.0), (0.95, 0.15, 0.5), (0.3, 0.9, 1.5))
+  found = fit(vent, Truth { degrees: F64(tenths) / 10.0, offset, width, exponent }.dig(30, 0.0))
+  expect tenths_apart(found.bearing, tenths) <= 1 and found.misfit < 0.01
+  expect (F64(found.shape.offset) - offset * 1_000.0).abs() <= 5.0
+  expect (F64(found.shape.width) - width * 1_000.0).abs() <= 5.0
+
+  // 2 m divided by e.
+  expect found.extent(735.76) is :reaches(reach_m) and (reach_m - 4_000).abs() <= 40
+  expect found.extent(2_200) is :too_thick
+}
+
+test "with noisy pits, the bearing's error says how far off it usually is" {
+  var within_one = 0
+  for seed in 0..40 {
+    found = fit(vent, Truth { degrees: F64(seed * 9) }.dig(40, 0.4, seed))
+    off = tenths_apart(found.bearing, seed * 90)
+    expect off <= 4 * found.bearing_error and found.bearing_error < 50
+    if off <= found.bearing_error { within_one += 1 }
+  }
+
+  expect 20 <= within_one <= 34  // It would be 27 on average.
+}
+
+test "a pit at the vent is fitted like any other" {
+  found = fit(vent, Truth { degrees: 60.0 }.dig(12, 0.0) + [sample_at(0.0, 0.0, 2_000.0)])
+  expect tenths_apart(found.bearing, 600) <= 1 and found.misfit < 0.01
+}
+
+test "pits that can't show a direction give a bearing with a wide error" {
+  samples = each(
+    List.filled_by(6, i => sample_at(0.0, 0.0, F64(i + 1))),
+    List.filled_by(6, i => sample_at(900.0, 400.0, F64(i + 1))),
+    List.filled_by(6, i => sample_at(F64(i + 1) * 900.0, F64(i + 1) * 400.0, 100.0 / F64(i + 1))),
+    Truth { degrees: 0.0, offset: 0.0, width: 1.0 }.dig(30, 0.0),
+  )
+  expect fit(vent, samples).bearing_error >= 450
+}
+
+// A thin enough ellipse can fit the scatter along a road, and may even point upwind.
+test "noisy pits along one line never give a confident bearing" {
+  var rng = random.new(each(0..12))
+  samples = List.filled_by(10, i => {
+    steps = F64(i + 1)
+    north_m = steps * 400.0 + rng.float() * 50.0
+    sample_at(steps * 900.0, north_m, 1_500.0 * (0.6 * rng.float() - 0.4 * steps).exp())
+  })
+
+  expect fit(vent, samples).bearing_error >= 450
+}
+
+test "a deposit that doesn't thin has no room on Earth for a thin isopach" {
+  flat = Truth { degrees: 0.0 }.dig(30, 0.0).map(sample => Sample { ..sample, thickness_mm: 50 })
+  expect fit(vent, flat).extent(0.01) is :too_wide
+}
+
+type Samples = List<Sample> where 1 <= it.size <= 12
+
+// Pits of zero are raised to the least thickness, since the fit is never given one.
+test "any pits give a fit that can be cached" (
+  any_vent: Position,
+  drawn: Samples,
+  contour: Thickness,
+) {
+  samples = drawn.map(sample => Sample { ..sample, thickness_mm: max(sample.thickness_mm, 0.01) })
+  found = fit(any_vent, samples)
+  expect found.misfit >= 0.0 and 0 <= found.bearing_error <= 1_800 and found.decay > 0.0
+  expect json.decode<Thinning>(json.encode(found)) == found
+  if contour > 0 { _ = found.extent(contour) }
+}
