@@ -32,6 +32,10 @@ pub Thinning is Json
 
 pub type Extent = reaches(Reach) | too_thick | too_wide
 
+pub fn Extent.reach(self) -> Reach? {
+  if self is :reaches(reach) { reach } else { none }
+}
+
 // Returns how far the isopach of this thickness reaches, or why there's none.
 pub fn Thinning.extent(self, thickness: Thickness) -> Extent {
   require thickness > 0

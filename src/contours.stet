@@ -1,0 +1,74 @@
+// Draws a fitted deposit's isopachs at chosen thicknesses.
+import json { Json }
+import ./bearing { Bearing }
+import ./ellipses { Ellipse, Meters, lies_inside }
+import ./measures { Contours, Position, Thickness }
+import ./thinning { Extent, Sample, Thinning }
+
+// An extrapolated contour is thicker or thinner than every pit that contributed. The last two kinds
+// have no ellipse.
+pub type Kind = interpolated | extrapolated | too_thick | too_wide
+
+// An ellipse's center on the map, to the nearest millimeter.
+pub data Center { easting_m: Meters, northing_m: Meters }
+
+pub data Contour { thickness_mm: Thickness, kind: Kind, ellipse: Ellipse?, center: Center? }
+pub Contour is Json { writes_null = true }
+
+pub spec fn are_nested(contours: [Contour]) -> Bool {
+  every j in 0..contours.size, i in 0..j {
+    if contours[i].ellipse is some(thicker) and contours[j].ellipse is some(thinner) {
+      lies_inside(thicker, thinner)
+    }
+  }
+}
+
+// `fitted` is the fit to these samples, around this vent.
+pub fn draw(
+  fitted: Thinning,
+  vent: Position,
+  samples: [Sample],
+  chosen: Contours,
+) -> List<Contour> {
+  claim result.size == chosen.size
+  claim every i in 0..chosen.size { result[i].thickness_mm == chosen[i] }
+  claim every contour in result {
+    (contour.ellipse is none) == (contour.kind is :too_thick | :too_wide)
+  }
+
+  claim are_nested(result)
+
+  extents = chosen.map(thickness => fitted.extent(thickness))
+  nested = ellipses.nest(fitted.shape, extents.map(extent => extent.reach()))
+  List.filled_by(chosen.size, i => Contour {
+    thickness_mm: chosen[i],
+    kind: kind_of(extents[i], is_within(samples, chosen[i])),
+    ellipse: nested[i],
+    center: nested[i].map(ellipse => center_of(ellipse, vent, fitted.bearing)),
+  })
+}
+
+table kind_of(extent: Extent, is_measured: Bool) -> Kind {
+  :reaches(_) | true  => :interpolated
+  :reaches(_) | false => :extrapolated
+  :too_thick  | _     => :too_thick
+  :too_wide   | _     => :too_wide
+}
+
+fn is_within(samples: [Sample], thickness: Thickness) -> Bool {
+  samples.any(sample => sample.thickness_mm <= thickness)
+    and samples.any(sample => sample.thickness_mm >= thickness)
+}
+
+// This uses the bearing as it's reported, so that the center is on the reported axis.
+fn center_of(ellipse: Ellipse, vent: Position, axis: Bearing) -> Center {
+  (angle, downwind_m) = (bearing.to_radians(axis), F64(ellipse.center_downwind_m))
+  Center {
+    easting_m: to_meters(F64(vent.easting_m) + downwind_m * angle.sin()),
+    northing_m: to_meters(F64(vent.northing_m) + downwind_m * angle.cos()),
+  }
+}
+
+fn to_meters(length: F64) -> Meters {
+  Meters.from_float(length, :half_even) else panic("an ellipse is no larger than the Earth")
+}
