@@ -8,10 +8,15 @@ pub type Bearing = Int where 0 <= it < full_turn
 
 // Returns the bearing that's nearest to an angle, which may be negative or several turns.
 pub fn from_radians(angle: F64) -> Bearing {
-  claim 0 <= result < 3_600
-
   // Round before wrapping, or 359.96 degrees would become 3600.
-  tenths(angle).floor_mod(full_turn)
+  wrap(tenths(angle))
+}
+
+fn wrap(angle_tenths: Int) -> Bearing {
+  claim never panics
+  claim (angle_tenths - result) % 3_600 == 0  // It points the same way.
+
+  angle_tenths.floor_mod(full_turn)
 }
 
 // Returns an angle in tenths of a degree.
