@@ -12,12 +12,14 @@ import ./access { Role }
 import ./accounts
 import ./database
 import ./deposits
+import ./fits
 import ./pits
 
 fn add_routes(edit router: http.Router<Text>) {
   accounts.add_routes(edit router)
   deposits.add_routes(edit router)
   pits.add_routes(edit router)
+  fits.add_routes(edit router)
   router.health("/healthz", () => true)
 }
 

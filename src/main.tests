@@ -179,3 +179,76 @@ test "a pit is corrected or removed only through its own deposit, and the others
     expect bo.get("{unit_a}/pits").json_at("items") == "[{other.body}]"
   })
 }
+
+// The ends and sides of two isopachs, of a deposit that was blown due west.
+const westward_pits: List<(Int, Int, Text)> = [
+  (-1_600, 0, "100"),
+  (400, 0, "100"),
+  (-600, 500, "100"),
+  (-600, -500, "100"),
+  (-3_200, 0, "10"),
+  (800, 0, "10"),
+  (-1_200, 1_000, "10"),
+  (-1_200, -1_000, "10"),
+]
+
+// Records some of `westward_pits`, each labeled by its place in that list, and returns their ids.
+fn dig(deposit: Str, from: Int = 0, to: Int = 8) -> List<Int> {
+  var ids = List<Int>()
+  for i in from..to {
+    (east_m, north_m, thickness) = westward_pits[i]
+    ids.push(
+      admin().post("{deposit}/pits", pit_json("P{i}", east_m, north_m, thickness)).int_at("id")
+    )
+  }
+
+  ids
+}
+
+test "a deposit is fitted only while it has enough pits above zero" {
+  with_server(() => {
+    id = post_deposit(admin(), "Unit A", `"contours_mm":[50],"required_pits":7`).int_at("id")
+    (deposit, fits) = ("/deposits/{id}", "/deposits/{id}/fits")
+    expect admin().get(fits).body
+      == `{"status":"needs_pits","more_pits_needed":7,"required_pits":7}`
+
+    ids = dig(deposit, to: 6)
+    expect admin().post("{deposit}/pits", pit_json("bare", 9_000, 0, "0")).status() == 201
+    expect admin().get(fits).int_at("more_pits_needed") == 1
+
+    _ = dig(deposit, from: 6, to: 7)
+    fitted = admin().get(fits)
+    expect fitted.text_at("status") == "fitted" and fitted.int_at("contributing_pits.size") == 7
+    expect fitted.text_at("contributing_pits.6.label") == "P6" and not fitted.contains("bare")
+
+    expect admin().put("{deposit}/pits/{ids[0]}", pit_json("P0", -1_600, 0, "0")).status() == 200
+    expect admin().delete("{deposit}/pits/{ids[1]}").status() == 204
+    expect admin().get(fits).int_at("more_pits_needed") == 2
+  })
+}
+
+test "a researcher gets the axis, and ellipses at the deposit's thicknesses or their own" {
+  with_server(() => {
+    (deposit, bo) = (add_deposit("Unit A"), add_account("bo", :researcher))
+    _ = dig(deposit)
+    usual = bo.get("{deposit}/fits")
+    expect usual.int_at("axis.bearing_tenths") == 2_700 and usual.int_at("contours.size") == 2
+    for i, expected_m in [1_000.0, 2_000.0] {
+      expect usual.json_at("contours.{i}.ellipse.semi_major_m").to_float() is some(length_m)
+        and (length_m - expected_m).abs() < 10.0
+    }
+
+    own = bo.get("{deposit}/fits?contours_mm=900000&contours_mm=10&contours_mm=0.5")
+    expect own.json_at("contours.0")
+      == `{"thickness_mm":900000.00,"kind":"too_thick","ellipse":null,"center":null}`
+    expect own.json_at("contours.1") == usual.json_at("contours.1")
+    expect own.text_at("contours.2.kind") == "extrapolated"
+
+    for query in ["1&contours_mm=2", "1&contours_mm=1", "0", "thick"] {
+      expect bo.get("{deposit}/fits?contours_mm={query}").status() == 400
+    }
+
+    expect bo.get("/deposits/99/fits").status() == 404
+    expect anonymous().get("{deposit}/fits").status() == 401
+  })
+}

@@ -1,0 +1,33 @@
+// The route for a deposit's fits.
+import server/db
+import server/http { SignedIn }
+import server/verbs { Verbs }
+import ./deposits
+import ./measures { Contours }
+import ./pits
+import ./report { Report }
+import ./thinning
+
+pub fn add_routes(edit router: http.Router<Text>) {
+  router.read("GET /deposits/:deposit_id/fits", show_fits)
+}
+
+// With none, the deposit's own contours are drawn.
+data Chosen is http.Query { contours_mm: Contours = [] }
+
+fn show_fits(
+  caller: SignedIn<Text>,
+  request: http.Request,
+  deposit_id: Int,
+  chosen: Chosen,
+) -> Report {
+  // The snapshot ends before the fit begins, so a slow fit doesn't hold a database connection.
+  (deposit, saved_pits) = db.snapshot(tx => {
+    (deposits.load(caller, edit tx, deposit_id), pits.load(caller, edit tx, deposit_id))
+  })
+
+  contours_mm = if chosen.contours_mm.is_empty() { deposit.contours_mm } else { chosen.contours_mm }
+  report.make(deposit, saved_pits, contours_mm, samples => {
+    request.compute(() => thinning.fit(deposit.vent, samples))
+  })
+}

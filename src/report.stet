@@ -1,0 +1,67 @@
+// What a researcher is told about a deposit: its fits, or how many more pits it needs.
+import error
+import json { Json }
+import ./bearing { Bearing }
+import ./contours { Contour, are_nested }
+import ./deposits { Deposit }
+import ./measures { Contours }
+import ./pits { SavedPit }
+import ./thinning { Sample, Thinning }
+
+pub type Report = fitted(Fitted) | needs_pits(Shortfall)
+pub Report is Json { tag = :member("status") }
+
+pub data Fitted {
+  axis: Axis,
+  misfit: Misfit,
+  contours: List<Contour>,
+  contributing_pits: List<SavedPit>,
+}
+
+pub data Axis { bearing_tenths: Bearing, bearing_error_tenths: Int }
+pub type Misfit = Decimal(3)
+pub data Shortfall { more_pits_needed: Int, required_pits: Int }
+
+// `fit` is only called if the deposit has enough pits.
+pub fn make(
+  deposit: Deposit,
+  pits: [SavedPit],
+  chosen: Contours,
+  fit: fn([Sample]) -> Thinning fails error.Error,
+) -> Report {
+  spec above_zero = pits.count(pit => pit.thickness_mm > 0)
+  claim if above_zero < deposit.required_pits {
+    succeeds
+      and result is :needs_pits(short)
+      and short.more_pits_needed == deposit.required_pits - above_zero
+  } else if succeeds {
+    result is :fitted(_)
+  }
+
+  claim if succeeds and result is :fitted(fitted) {
+    fitted.contributing_pits == pits.filter(pit => pit.thickness_mm > 0)
+  }
+
+  claim if succeeds and result is :fitted(Fitted { contours: listed, .. }) {
+    listed.size == chosen.size
+      and (every i in 0..listed.size { listed[i].thickness_mm == chosen[i] })
+      and (every i in 1..listed.size { listed[i - 1].thickness_mm > listed[i].thickness_mm })
+      and are_nested(listed)
+  }
+
+  contributing_pits = pits.filter(pit => pit.thickness_mm > 0)
+  more_pits_needed = deposit.required_pits - contributing_pits.size
+  if more_pits_needed > 0 {
+    return :needs_pits(Shortfall { more_pits_needed, required_pits: deposit.required_pits })
+  }
+
+  samples =
+    contributing_pits.map(pit => Sample { position: pit.position, thickness_mm: pit.thickness_mm })
+  found = fit(samples)
+  :fitted(Fitted {
+    axis: Axis { bearing_tenths: found.bearing, bearing_error_tenths: found.bearing_error },
+    misfit: Misfit.from_float(found.misfit, :half_even) else panic("a fit's error is finite"),
+    contours: contours.draw(found, deposit.vent, samples, chosen),
+    contributing_pits,
+  })
+}
