@@ -3,10 +3,10 @@ import server/db
 import server/http { SignedIn }
 import server/verbs { Verbs }
 import ./deposits
+import ./fit_cache { Inputs }
 import ./measures { Contours }
 import ./pits
 import ./report { Report }
-import ./thinning
 
 pub fn add_routes(edit router: http.Router<Text>) {
   router.read("GET /deposits/:deposit_id/fits", show_fits)
@@ -28,6 +28,6 @@ fn show_fits(
 
   contours_mm = if chosen.contours_mm.is_empty() { deposit.contours_mm } else { chosen.contours_mm }
   report.make(deposit, saved_pits, contours_mm, samples => {
-    request.compute(() => thinning.fit(deposit.vent, samples))
+    fit_cache.get(request, Inputs { deposit_id, vent: deposit.vent, samples })
   })
 }

@@ -4,7 +4,8 @@ import keys { FakeKeys }
 import tasks
 import server/db { Schema }
 import server/scenarios {
-  Reply, TestClient, anonymous, as_user, becomes_true, day, kill, start, wait,
+  Checkpoint, Reply, TestClient, anonymous, as_user, becomes_true, checkpoint, day, kill, start,
+  wait,
 }
 import server/test_db
 
@@ -250,5 +251,82 @@ test "a researcher gets the axis, and ellipses at the deposit's thicknesses or t
 
     expect bo.get("/deposits/99/fits").status() == 404
     expect anonymous().get("{deposit}/fits").status() == 401
+  })
+}
+
+fn count_fits(since: Checkpoint) -> Int {
+  since.log_lines().count(line => line.contains("fitted deposit"))
+}
+
+test "a fit is reused, whatever the reader and the thicknesses" {
+  with_server(() => {
+    (deposit, bo) = (add_deposit("Unit A"), add_account("bo", :researcher))
+    _ = dig(deposit)
+    since = checkpoint()
+    first = admin().get("{deposit}/fits")
+    wait(day * 40)
+    expect bo.get("{deposit}/fits").body == first.body
+    expect bo.get("{deposit}/fits?contours_mm=3").text_at("fitted_at") == first.text_at("fitted_at")
+    expect count_fits(since) == 1
+  })
+}
+
+type PitChange = added | thickened | moved | removed
+
+test "a changed pit refits its own deposit, and no other" {
+  change = each(PitChange.all)
+  with_server(() => {
+    (unit_a, unit_b) = (add_deposit("Unit A"), add_deposit("Unit B"))
+    _ = (dig(unit_a), dig(unit_b))
+
+    // This pit disagrees with the others, so even removing it moves the axis.
+    id = admin().post("{unit_a}/pits", pit_json("odd", -1_500, 900, "60")).int_at("id")
+    pit = "{unit_a}/pits/{id}"
+    (old_a, old_b) = (admin().get("{unit_a}/fits"), admin().get("{unit_b}/fits"))
+
+    wait(1m)
+    since = checkpoint()
+    reply = match change {
+      :added => admin().post("{unit_a}/pits", pit_json("new", -2_000, 1_500, "40"))
+      :thickened => admin().put(pit, pit_json("odd", -1_500, 900, "300"))
+      :moved => admin().put(pit, pit_json("odd", -1_500, -900, "60"))
+      :removed => admin().delete(pit)
+    }
+
+    expect reply.status() < 300
+
+    expect admin().get("{unit_b}/fits").body == old_b.body and count_fits(since) == 0
+    new_a = admin().get("{unit_a}/fits")
+    expect count_fits(since) == 1 and new_a.json_at("axis") != old_a.json_at("axis")
+    expect new_a.json_at("contributing_pits") == admin().get("{unit_a}/pits").json_at("items")
+
+    // A restart empties the cache, so this is what the pits give with no cache at all.
+    kill()
+    start([])
+    expect admin().get("{unit_a}/fits").json_at("contours") == new_a.json_at("contours")
+  })
+}
+
+test "readers who race a correction get the old fit or the new, and never a mix" {
+  with_server(() => {
+    deposit = add_deposit("Unit A")
+    (pit, fits) = ("{deposit}/pits/{dig(deposit)[2]}", "{deposit}/fits")
+    since = checkpoint()
+    replies = simulate(only: [], () => tasks.map_index(4, i => {
+      if i == 0 {
+        expect admin().put(pit, pit_json("P2", -600, 500, "300")).status() == 200
+      }
+
+      admin().get(fits)
+    }))
+
+    expect replies[0].json_at("contributing_pits.2.thickness_mm") == "300.00"
+    for reply in replies {
+      is_old = reply.json_at("contributing_pits.2.thickness_mm") == "100.00"
+      expect is_old == (reply.int_at("axis.bearing_tenths") == 2_700)
+      expect is_old or reply.body == replies[0].body
+    }
+
+    expect admin().get(fits).body == replies[0].body and count_fits(since) <= 2
   })
 }

@@ -4,14 +4,16 @@ import json { Json }
 import ./bearing { Bearing }
 import ./contours { Contour, are_nested }
 import ./deposits { Deposit }
+import ./fit_cache { Fit }
 import ./measures { Contours }
 import ./pits { SavedPit }
-import ./thinning { Sample, Thinning }
+import ./thinning { Sample }
 
 pub type Report = fitted(Fitted) | needs_pits(Shortfall)
 pub Report is Json { tag = :member("status") }
 
 pub data Fitted {
+  fitted_at: Moment,
   axis: Axis,
   misfit: Misfit,
   contours: List<Contour>,
@@ -27,7 +29,7 @@ pub fn make(
   deposit: Deposit,
   pits: [SavedPit],
   chosen: Contours,
-  fit: fn([Sample]) -> Thinning fails error.Error,
+  fit: fn([Sample]) -> Fit fails error.Error,
 ) -> Report {
   spec above_zero = pits.count(pit => pit.thickness_mm > 0)
   claim if above_zero < deposit.required_pits {
@@ -57,8 +59,9 @@ pub fn make(
 
   samples =
     contributing_pits.map(pit => Sample { position: pit.position, thickness_mm: pit.thickness_mm })
-  found = fit(samples)
+  Fit { thinning: found, fitted_at } = fit(samples)
   :fitted(Fitted {
+    fitted_at,
     axis: Axis { bearing_tenths: found.bearing, bearing_error_tenths: found.bearing_error },
     misfit: Misfit.from_float(found.misfit, :half_even) else panic("a fit's error is finite"),
     contours: contours.draw(found, deposit.vent, samples, chosen),
