@@ -2,6 +2,7 @@
 import json
 import keys { FakeKeys }
 import tasks
+import server/access_test { Customer }
 import server/db { Schema }
 import server/scenarios {
   Checkpoint, Reply, TestClient, anonymous, as_user, becomes_true, checkpoint, day, kill, start,
@@ -329,4 +330,23 @@ test "readers who race a correction get the old fit or the new, and never a mix"
 
     expect admin().get(fits).body == replies[0].body and count_fits(since) <= 2
   })
+}
+
+fn set_up_team(name: Str) -> Customer {
+  (ann, bo) = (add_account(name, :volcanologist), add_account("{name}'s reader", :researcher))
+  deposit = "/deposits/{post_deposit(ann, name).int_at("id")}"
+  _ = ann.put("{deposit}/pits/{dig(deposit)[0]}", pit_json(name, -1_600, 0, "90"))
+  _ = ann.get("{deposit}/fits")
+  Customer {
+    people: [ann, bo],
+    staff: [admin()],
+    staff_only: ["/accounts/*"],
+    refused: [(bo, "POST PUT PATCH DELETE /*")],
+  }
+}
+
+// This finds each route by itself, so it covers those that are added later.
+test "a researcher can't write, and only staff manage accounts" {
+  set_time_limit(5m)
+  access_test.run(with_server, set_up_team, [:shared("/deposits/*")])
 }
