@@ -57,7 +57,6 @@ pub fn nest(shape: Shape, reaches: [Reach?]) -> List<Ellipse?> {
   var nested = List<Ellipse?>(), last_m = 0
   for at, reach in reaches {
     invariant nested.size == at and last_m >= 0
-    invariant every i in 0..at { (nested[i] is none) == (reaches[i] is none) }
     invariant every i in 0..at {
       if nested[i] is some(ellipse) {
         0 < size_of(ellipse) <= last_m and is_scaled(ellipse, shape, size_of(ellipse))

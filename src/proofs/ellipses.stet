@@ -51,13 +51,10 @@ proof fn growing_moves_ends_out(offset: Int, small: Int, large: Int, along: Int,
   from_center = along - offset * small * per
   reach = 1_000 * small * per
   step = (large - small) * per
-  prove step > 0 and reach > 0
   prove -reach <= from_center
   moved = offset * step
   prove 0 <= moved < 1_000 * step
   prove -from_center * moved <= reach * moved
-  prove reach * moved < reach * 1_000 * step
-  prove moved * moved < 1_000_000 * step * step
 }
 
 proof fn growing_keeps_point(
@@ -72,12 +69,7 @@ proof fn growing_keeps_point(
   require reduced_side(shape.width, past_ends(shape.offset, small, along, per), across) <= 0
   claim reduced_side(shape.width, past_ends(shape.offset, large, along, per), across) < 0
 
-  before = past_ends(shape.offset, small, along, per)
-  after = past_ends(shape.offset, large, along, per)
-  prove across * across >= 0
-  square_keeps_sign(shape.width, before)
   growing_moves_ends_out(shape.offset, small, large, along, per)
-  square_keeps_sign(shape.width, after - before)
 }
 
 proof fn smaller_lies_inside(inner: Ellipse, outer: Ellipse, shape: Shape) {
@@ -90,10 +82,6 @@ proof fn smaller_lies_inside(inner: Ellipse, outer: Ellipse, shape: Shape) {
     if per > 0 and side(inner, along, across, per) <= 0 { side(outer, along, across, per) < 0 }
   } by {
     size_factors_out(inner, shape.offset, shape.width, small, along, across, per)
-    square_keeps_sign(
-      small,
-      reduced_side(shape.width, past_ends(shape.offset, small, along, per), across),
-    )
     growing_keeps_point(shape, small, large, along, across, per)
     size_factors_out(outer, shape.offset, shape.width, large, along, across, per)
     square_keeps_sign(
