@@ -21,3 +21,19 @@
 6. A fit is reused until one of its own deposit's pits changes. Work on another deposit doesn't
    cost me mine.
 7. A pit that I recorded is never lost, counted twice, or changed by work on another pit.
+
+## Other rules
+- A deposit's name is unique, and so is a pit's label within its deposit. Both are compared exactly,
+  and a repeat gets 409. A name has up to 200 characters, and a label up to 100.
+- A deposit can't be edited or deleted. For a wrong vent, add another deposit.
+- A deposit has at most 5,000 pits, counting those of zero, and a list of contours at most 100.
+- A coordinate is within 20,000 km of its grid's origin, and a thickness is at most 1 km. A number
+  with too many places is refused, and not rounded.
+- Two pits may share a position, and each counts.
+- A correction replaces the whole pit. The last one wins, and earlier values aren't kept.
+- A semi-major axis is a whole number of meters, and at least 1. If two contours would round to the
+  same one, the thinner is made a meter larger.
+- A change that can't alter a fit keeps it, with its `fitted_at`. That's a new label, or any work on
+  a pit that stays at zero. Undoing a correction may bring the earlier fit back.
+- Fits are kept in each copy's memory. After a restart, or if the cache fills, the next request
+  works out the same fit again, with a new `fitted_at`.
