@@ -37,3 +37,5 @@
   a pit that stays at zero. Undoing a correction may bring the earlier fit back.
 - Fits are kept in each copy's memory. After a restart, or if the cache fills, the next request
   works out the same fit again, with a new `fitted_at`.
+- A request for a deposit that's being fitted waits for that fit. After 20 s it gets 503, and can be
+  sent again.
