@@ -9,6 +9,7 @@ import server/scenarios {
   wait,
 }
 import server/test_db
+import ./measures { Position }
 
 with scenarios
 
@@ -32,10 +33,16 @@ fn add_account(name: Str, role: Role) -> TestClient {
   with_token(name, admin().post("/accounts/{id}/token", "").text_at("token"))
 }
 
+const usual_vent = Position { easting_m: 500_000, northing_m: 4_000_000 }
+
 // `rest` is the JSON of the fields after the name and the vent.
-fn post_deposit(client: TestClient, name: Str, rest: Str = `"contours_mm":[100,10]`) -> Reply {
-  vent = `"vent":{"easting_m":500000,"northing_m":4000000}`
-  client.post("/deposits", "\{\"name\":{json.quote(name)},{vent},{rest}}")
+fn post_deposit(
+  client: TestClient,
+  name: Str,
+  rest: Str = `"contours_mm":[100,10]`,
+  vent: Position = usual_vent,
+) -> Reply {
+  client.post("/deposits", "\{\"name\":{json.quote(name)},\"vent\":{json.encode(vent)},{rest}}")
 }
 
 test "only staff hand out tokens, and a new token ends the last one" {
@@ -93,8 +100,16 @@ test "a researcher reads every deposit, and a stranger none" {
 fn add_deposit(name: Str) -> Text { "/deposits/{post_deposit(admin(), name).int_at("id")}" }
 
 // The pit's place is given from the vent.
-fn pit_json(label: Str, east_m: Int, north_m: Int, thickness_mm: Str) -> Text {
-  position = json.object().int("easting_m", 500_000 + east_m).int("northing_m", 4_000_000 + north_m)
+fn pit_json(
+  label: Str,
+  east_m: Int,
+  north_m: Int,
+  thickness_mm: Str,
+  vent: Position = usual_vent,
+) -> Text {
+  position = json.object()
+    .int("easting_m", vent.easting_m + east_m)
+    .int("northing_m", vent.northing_m + north_m)
   fields = "\"position\":{position.finish()},\"thickness_mm\":{thickness_mm}"
   "\{\"label\":{json.quote(label)},{fields}}"
 }
@@ -252,6 +267,112 @@ test "a researcher gets the axis, and ellipses at the deposit's thicknesses or t
 
     expect bo.get("/deposits/99/fits").status() == 404
     expect anonymous().get("{deposit}/fits").status() == 401
+  })
+}
+
+// Meters east of the vent, meters north of it, and millimeters.
+type Measured = (Int, Int, Text)
+
+const origin = Position { easting_m: 0, northing_m: 0 }
+
+// These fit a deposit that was blown west slightly better than one that was blown east.
+const eastern_fan: List<Measured> = [
+  (2_000, 0, "1600"),
+  (3_000, 2_000, "400"),
+  (4_000, -3_000, "240"),
+  (7_000, 1_000, "500"),
+  (8_000, -4_000, "100"),
+  (10_000, 6_000, "35"),
+  (14_000, -1_000, "130"),
+  (16_000, -8_000, "6.7"),
+  (20_000, 4_000, "18"),
+  (26_000, 0, "13"),
+]
+
+// Adds a deposit with these pits, and returns its path.
+fn add_survey(measured: [Measured], vent: Position = origin) -> Text {
+  deposit = "/deposits/{post_deposit(admin(), "Unit A", vent: vent).int_at("id")}"
+  for i, (east_m, north_m, thickness) in measured {
+    expect admin()
+        .post("{deposit}/pits", pit_json("P{i}", east_m, north_m, thickness, vent))
+        .status()
+      == 201
+  }
+
+  deposit
+}
+
+fn has_bearing(fits: Reply, tenths: Int) -> Bool {
+  (fits.int_at("axis.bearing_tenths") - tenths + 5).floor_mod(3_600) <= 10
+}
+
+// Whether one of the 10 mm ellipse's lengths is within 2% of this.
+fn has_length(fits: Reply, name: Str, expected_m: F64) -> Bool {
+  fits.json_at("contours.1.ellipse.{name}").to_float() is some(length_m)
+    and (length_m / expected_m - 1.0).abs() <= 0.02
+}
+
+test "a fan of pits gets the axis and the ellipses on its own side, with a wide error" {
+  northern_fan = eastern_fan.map(((east_m, north_m, thickness)) => (-north_m, east_m, thickness))
+  (measured, vent, tenths) = each((eastern_fan, origin, 901), (northern_fan, usual_vent, 1))
+  with_server(() => {
+    fits = admin().get("{add_survey(measured, vent)}/fits")
+    expect has_bearing(fits, tenths) and fits.int_at("axis.bearing_error_tenths") >= 1_700
+    expect fits.json_at("misfit") == "0.114"
+    expect has_length(fits, "center_downwind_m", 4_980.0)
+    expect has_length(fits, "semi_major_m", 22_590.0) and has_length(fits, "semi_minor_m", 8_180.0)
+  })
+}
+
+test "so does the same fan with other thicknesses" {
+  thicknesses: List<Text> = ["1700", "700", "270", "400", "100", "36", "100", "5.9", "24", "13"]
+  measured = List.filled_by(10, i => (eastern_fan[i].0, eastern_fan[i].1, thicknesses[i]))
+  with_server(() => {
+    fits = admin().get("{add_survey(measured)}/fits")
+    expect has_bearing(fits, 882) and fits.int_at("axis.bearing_error_tenths") >= 1_700
+    expect fits.json_at("misfit") == "0.091"
+  })
+}
+
+test "pits of zero don't move the pits' side" {
+  with_server(() => {
+    deposit = add_survey(eastern_fan)
+    before = admin().get("{deposit}/fits")
+    expect has_bearing(before, 901) and before.int_at("contributing_pits.size") == 10
+
+    // The last one would pull the mean of all the pits west of the vent.
+    for east_m in [-15_000, -25_000, -200_000] {
+      wait(1m)
+      bare = pit_json("bare {east_m}", east_m, 0, "0", origin)
+      expect admin().post("{deposit}/pits", bare).status() == 201
+      expect admin().get("{deposit}/fits").body == before.body
+    }
+  })
+}
+
+test "a pit with deposit on the vent's other side settles a fan's direction" {
+  with_server(() => {
+    fits = admin().get("{add_survey(eastern_fan + [(-3_000, 0, "70")])}/fits")
+    expect has_bearing(fits, 900) and fits.int_at("axis.bearing_error_tenths") == 10
+    expect has_length(fits, "semi_major_m", 16_016.0)
+  })
+}
+
+test "pits that are mostly upwind, but clear, give the direction that they show" {
+  measured: List<Measured> = [
+    (-500, 0, "1100"),
+    (-1_000, 1_000, "400"),
+    (-1_500, -1_500, "180"),
+    (-2_500, 0, "120"),
+    (-3_000, 2_500, "24"),
+    (-4_000, -1_000, "20"),
+    (-500, 4_000, "37"),
+    (-1_000, -5_000, "11"),
+    (3_000, 0, "1100"),
+  ]
+  with_server(() => {
+    fits = admin().get("{add_survey(measured)}/fits")
+    expect has_bearing(fits, 896) and fits.int_at("axis.bearing_error_tenths") == 53
   })
 }
 
