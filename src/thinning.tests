@@ -87,6 +87,50 @@ test "noisy pits along one line never give a confident bearing" {
   expect fit(vent, samples).bearing_error >= 450
 }
 
+// How far a pit's direction from the vent is from the deposit's axis, in degrees.
+fn Truth.degrees_off_axis(self, sample: Sample) -> F64 {
+  east_m = F64(sample.position.easting_m - vent.easting_m)
+  north_m = F64(sample.position.northing_m - vent.northing_m)
+  (east_m.atan2(north_m) - @degrees.to_radians()).cos().acos().to_degrees()
+}
+
+// Digs only where the direction from the vent is `from` to `to` degrees off the axis.
+fn Truth.dig_sector(self, from: F64, to: F64, count: Int, noise: F64, seed: Int) -> List<Sample> {
+  samples = @dig(40 * count, noise, seed).filter(sample => from <= @degrees_off_axis(sample) <= to)
+  samples[..count]
+}
+
+fn any_truth(tenths: Bearing, seed: Int) -> Truth {
+  var rng = random.new(seed + 1)
+  Truth {
+    degrees: F64(tenths) / 10.0,
+    offset: 0.4 + 0.4 * rng.float(),
+    width: 0.3 + 0.4 * rng.float(),
+    exponent: 0.7 + 0.4 * rng.float(),
+  }
+}
+
+type FanSize = Int where 6 <= it <= 15
+type FanDegrees = Int where 30 <= it <= 70
+
+// With so little noise, the true deposit is about as good as any fit could be.
+test "pits in a fan downwind never give an axis that points upwind" (
+  tenths: Bearing,
+  degrees: FanDegrees,
+  count: FanSize,
+  seed: u32,
+) {
+  samples = any_truth(tenths, seed).dig_sector(0.0, F64(degrees), count, 0.03, seed)
+  expect tenths_apart(fit(vent, samples).bearing, tenths) < 900
+}
+
+test "pits that are clear give the true axis, though most are upwind" (tenths: Bearing, seed: u32) {
+  truth = any_truth(tenths, seed)
+  upwind = truth.dig_sector(120.0, 180.0, 24, 0.1, seed)
+  found = fit(vent, upwind + truth.dig_sector(0.0, 60.0, 2, 0.1, seed))
+  expect tenths_apart(found.bearing, tenths) <= 100 and found.bearing_error < 450
+}
+
 test "a deposit that doesn't thin has no room on Earth for a thin isopach" {
   flat = Truth { degrees: 0.0 }.dig(30, 0.0).map(sample => Sample { ..sample, thickness_mm: 50 })
   expect fit(vent, flat).extent(0.01) is :too_wide
