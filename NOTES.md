@@ -1,14 +1,9 @@
 # Notes
 
 ## Open questions about the spec
-- **How many pits are required?** SPEC.md gives no number. Each deposit has its own, which is 6
-  unless its creator asks for more. It can't be less, because the fit has six unknowns.
-- **Does a pit with no deposit in it shape the fit?** Here it doesn't. It's kept and listed, but the
-  fit works on the logarithm of thickness, and only pits above zero contribute.
-- **Is "strictly decreasing" a rule for requests too?** Here it is. Thicknesses that are out of order
-  or repeated are refused, and not sorted.
-- **Who may do what?** Everyone with a token reads every deposit, and any volcanologist records or
-  corrects any deposit's pits.
+- **Does a fit's "sum of squared errors" count the search's slight pull toward a moderate shape?**
+  Not in deciding whether a fit is about as good: only the pits' errors count, as in `misfit`. It
+  does in ranking which fit is closest, since it's part of what the search minimizes.
 
 ## Rules that must always hold
 1. The axis bearing is in tenths of a degree, from 0 up to but not including 3600.
@@ -21,8 +16,18 @@
 6. A fit is reused until one of its own deposit's pits changes. Work on another deposit doesn't
    cost me mine.
 7. A pit that I recorded is never lost, counted twice, or changed by work on another pit.
+8. When two directions fit about equally well, the axis takes the one on the pits' side, and its
+   error says that it's unsure.
+9. When the pits clearly favor one direction, I get it, wherever they lie.
 
 ## Other rules
+- A deposit requires 6 pits above zero, unless its creator asks for more. It can't require fewer.
+- A pit of zero is kept and listed, but shapes neither the fit nor the pits' side.
+- Contours that are out of order or repeated are refused, and not sorted.
+- Everyone with a token reads every deposit, and any volcanologist records or corrects any
+  deposit's pits.
+- The pits' side and a fit's bearing are each rounded to a tenth of a degree before they're
+  compared. Exactly 90 degrees apart counts as on the pits' side.
 - A deposit's name is unique, and so is a pit's label within its deposit. Both are compared exactly,
   and a repeat gets 409. A name has up to 200 characters, and a label up to 100.
 - A deposit can't be edited or deleted. For a wrong vent, add another deposit.

@@ -19,6 +19,13 @@ fn wrap(angle_tenths: Int) -> Bearing {
   angle_tenths.floor_mod(full_turn)
 }
 
+// Whether two bearings are at most 90 degrees apart, the short way around.
+pub fn is_within_right_angle(a: Bearing, b: Bearing) -> Bool {
+  claim result == ((a - b).abs() <= 900 or (a - b).abs() >= 2_700)
+
+  wrap(a - b + full_turn / 4) <= full_turn / 2
+}
+
 // Returns an angle in tenths of a degree.
 pub fn tenths(radians: F64) -> Int {
   (radians / tau * F64(full_turn)).round().to_int() else panic("a fit's angles are finite")

@@ -67,14 +67,24 @@ pub fn fit(vent: Position, samples: [Sample]) -> Thinning {
   scale_m = typical_distance_m(vent, samples)
   points = samples.map(sample => Point(vent, scale_m, sample))
   minima = search(points)
-  best = minima.min_by(minimum => minimum.sum_of_squares) else panic("there are several starts")
-  model = Model.from_unknowns(best.unknowns)
-  squared_error = model.errors(points).sum(error => error * error)
+  closest = closest_of(minima) else panic("there are several starts")
+  deviation = noise(squared_error(closest, points), points.size)
+
+  // Pits in a fan on one side of the vent fit a wind either way about equally well. People dig
+  // where the ash fell, so the pits' side settles it.
+  var reported = closest
+  if pits_side(vent, samples) is some(side) and not points_toward(closest, side) {
+    most_error = squared_error(closest, points) + deviation * deviation
+    as_good = minima.filter(minimum => squared_error(minimum, points) <= most_error)
+    reported = closest_of(as_good.filter(minimum => points_toward(minimum, side))) else closest
+  }
+
+  model = Model.from_unknowns(reported.unknowns)
   Thinning {
     bearing: bearing.from_radians(model.angle),
-    bearing_error: bearing_error(best, minima, noise(squared_error, points.size)),
+    bearing_error: bearing_error(reported, closest, minima, deviation),
     shape: Shape { offset: thousandths(model.offset), width: thousandths(model.width) },
-    misfit: (squared_error / F64(points.size)).sqrt(),
+    misfit: (squared_error(reported, points) / F64(points.size)).sqrt(),
     log_vent_thickness: model.log_vent_thickness,
     decay: model.decay,
     exponent: model.exponent,
@@ -96,19 +106,39 @@ fn residuals(unknowns: [Slope; unknown_count], points: [Point]) -> List<Slope> {
   Model.from_unknowns(unknowns).errors(points) + priors
 }
 
-// Estimates the standard deviation of a pit's logarithm of thickness.
-fn noise(squared_error: F64, point_count: Int) -> F64 {
-  max((squared_error / F64(max(point_count - unknown_count, 1))).sqrt(), min_noise)
+fn closest_of(minima: [Minimum]) -> Minimum? { minima.min_by(minimum => minimum.sum_of_squares) }
+
+// Unlike a minimum's `sum_of_squares`, this leaves out the priors.
+fn squared_error(minimum: Minimum, points: [Point]) -> F64 {
+  Model.from_unknowns(minimum.unknowns).errors(points).sum(error => error * error)
 }
 
-// The variance only describes the best minimum's surroundings. With few pits, or a line of them,
-// another bearing may fit almost as well, and then the error has to reach it too.
-fn bearing_error(best: Minimum, minima: [Minimum], deviation: F64) -> Int {
-  local = deviation * best.variance(bearing_unknown).sqrt()
+// Returns the direction from the vent to the pits' mean position, or none if that's the vent. The
+// sums are in whole meters, so that pits which balance give exactly zero.
+fn pits_side(vent: Position, samples: [Sample]) -> Bearing? {
+  east_m = samples.sum(sample => sample.position.easting_m - vent.easting_m)
+  north_m = samples.sum(sample => sample.position.northing_m - vent.northing_m)
+  if east_m == 0 and north_m == 0 { return none }
+  bearing.from_radians(F64(east_m).atan2(F64(north_m)))
+}
+
+fn points_toward(minimum: Minimum, side: Bearing) -> Bool {
+  bearing.is_within_right_angle(bearing.from_radians(minimum.unknowns[bearing_unknown]), side)
+}
+
+// Estimates the standard deviation of a pit's logarithm of thickness.
+fn noise(total_squared_error: F64, point_count: Int) -> F64 {
+  max((total_squared_error / F64(max(point_count - unknown_count, 1))).sqrt(), min_noise)
+}
+
+// The variance only describes the reported minimum's surroundings. With few pits, or a line or a
+// fan of them, another bearing may fit almost as well or better, and the error has to reach it too.
+fn bearing_error(reported: Minimum, closest: Minimum, minima: [Minimum], deviation: F64) -> Int {
+  local = deviation * reported.variance(bearing_unknown).sqrt()
   var radians = if local < pi { local } else { pi }  // A NaN gives half a turn too.
   for rival in minima {
-    if rival.sum_of_squares > best.sum_of_squares + (2.0 * deviation).powi(2) { continue }
-    turn = rival.unknowns[bearing_unknown] - best.unknowns[bearing_unknown]
+    if rival.sum_of_squares > closest.sum_of_squares + (2.0 * deviation).powi(2) { continue }
+    turn = rival.unknowns[bearing_unknown] - reported.unknowns[bearing_unknown]
     radians = max(radians, turn.cos().acos())
   }
 

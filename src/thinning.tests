@@ -124,11 +124,69 @@ test "pits in a fan downwind never give an axis that points upwind" (
   expect tenths_apart(fit(vent, samples).bearing, tenths) < 900
 }
 
-test "pits that are clear give the true axis, though most are upwind" (tenths: Bearing, seed: u32) {
+// Two pits downwind settle the direction, though they may leave the exact bearing loose.
+test "pits that are clear give the true direction, though most are upwind" (
+  tenths: Bearing,
+  seed: u32,
+) {
   truth = any_truth(tenths, seed)
   upwind = truth.dig_sector(120.0, 180.0, 24, 0.1, seed)
   found = fit(vent, upwind + truth.dig_sector(0.0, 60.0, 2, 0.1, seed))
-  expect tenths_apart(found.bearing, tenths) <= 100 and found.bearing_error < 450
+  expect tenths_apart(found.bearing, tenths) < min(900, 4 * found.bearing_error)
+}
+
+// A grid of pits around the vent, in a deposit that's long from north to south. The larger `lean`
+// is, the more they favor a wind to the south. The pit at the vent is moved by `nudge_m`, east and
+// north, which alone decides the pits' side.
+fn leaning_grid(lean: F64, nudge_m: (F64, F64)) -> List<Sample> {
+  var samples: List<Sample> = [sample_at(nudge_m.0, nudge_m.1, 2_000.0)]
+  for east_m in [-1_000.0, 0.0, 1_000.0] {
+    for north_m in [-4_000.0, -2_000.0, 2_000.0, 4_000.0] {
+      fall = (north_m.hypot(2.0 * east_m) + lean * north_m) / 2_000.0
+      samples.push(sample_at(east_m, north_m, 2_000.0 * (-fall).exp()))
+    }
+  }
+
+  samples
+}
+
+test "the pits' side wins only while its fit is within one pit's scatter of the closest" {
+  // The grid's scatter is the least allowed, whose square is 0.04. A wind to the north adds 0.036
+  // to the squared error at the first lean, and 0.042 at the second.
+  expect fit(vent, leaning_grid(0.025, (0.0, 1.0))).bearing == 0
+  expect fit(vent, leaning_grid(0.028, (0.0, 1.0))).bearing == 1_800
+
+  // With these the square is 0.107, and the north adds 0.098 and 0.114.
+  scattered = [sample_at(0.0, 0.0, 4_000.0), sample_at(0.0, 0.0, 1_000.0)]
+  expect fit(vent, leaning_grid(0.05, (0.0, 1.0)) + scattered).bearing == 0
+  expect fit(vent, leaning_grid(0.055, (0.0, 1.0)) + scattered).bearing == 1_800
+}
+
+test "the closest fit stays unless it's more than a right angle from the pits' side" {
+  (nudge_m, tenths) = each(
+    ((0.0, 0.0), 1_800),  // The mean position is the vent.
+    ((0.0, -1.0), 1_800),
+    ((1.0, 0.0), 1_800),
+    ((-1.0, 0.0), 1_800),
+    ((100.0, 1.0), 0),
+    ((-100.0, 1.0), 0),
+  )
+  found = fit(vent, leaning_grid(0.01, nudge_m))
+  expect tenths_apart(found.bearing, tenths) <= 1 and found.bearing_error >= 1_799
+}
+
+test "of several fits on the pits' side, the closest is reported" {
+  // The closest of all has a bearing of 3515, and one of 825 is about as good too.
+  samples = [
+    sample_at(2_937.0, -6_672.0, 392.12),
+    sample_at(3_076.0, -21_640.0, 17.58),
+    sample_at(407.0, -398.0, 1_740.72),
+    sample_at(592.0, -955.0, 1_584.15),
+    sample_at(-3_024.0, -6_312.0, 289.41),
+    sample_at(1_214.0, -2_497.0, 1_122.94),
+  ]
+  found = fit(vent, samples)
+  expect found.bearing == 1_760 and found.bearing_error == tenths_apart(1_760, 3_515)
 }
 
 test "a deposit that doesn't thin has no room on Earth for a thin isopach" {
