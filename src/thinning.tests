@@ -189,6 +189,20 @@ test "of several fits on the pits' side, the closest is reported" {
   expect found.bearing == 1_760 and found.bearing_error == tenths_apart(1_760, 3_515)
 }
 
+// Each of the evenly spaced starts slides into the fit that points upwind.
+test "a fan's downwind fit is found even if it's hard to reach" {
+  samples = [
+    sample_at(8_295.0, 17_104.0, 83.64),
+    sample_at(10_252.0, 21_094.0, 37.36),
+    sample_at(301.0, 7_787.0, 299.37),
+    sample_at(-53.0, 1_578.0, 1_329.54),
+    sample_at(577.0, 7_433.0, 384.39),
+    sample_at(6_853.0, 20_266.0, 68.61),
+  ]
+  found = fit(vent, samples)
+  expect tenths_apart(found.bearing, 201) <= 10 and found.bearing_error >= 1_700
+}
+
 test "a deposit that doesn't thin has no room on Earth for a thin isopach" {
   flat = Truth { degrees: 0.0 }.dig(30, 0.0).map(sample => Sample { ..sample, thickness_mm: 50 })
   expect fit(vent, flat).extent(0.01) is :too_wide
