@@ -96,7 +96,7 @@ fn Truth.degrees_off_axis(self, sample: Sample) -> F64 {
 
 // Digs only where the direction from the vent is `from` to `to` degrees off the axis.
 fn Truth.dig_sector(self, from: F64, to: F64, count: Int, noise: F64, seed: Int) -> List<Sample> {
-  samples = @dig(40 * count, noise, seed).filter(sample => from <= @degrees_off_axis(sample) <= to)
+  samples = @dig(100 * count, noise, seed).filter(sample => from <= @degrees_off_axis(sample) <= to)
   samples[..count]
 }
 
@@ -111,7 +111,7 @@ fn any_truth(tenths: Bearing, seed: Int) -> Truth {
 }
 
 type FanSize = Int where 6 <= it <= 15
-type FanDegrees = Int where 30 <= it <= 70
+type FanDegrees = Int where 10 <= it <= 70
 
 // With so little noise, the true deposit is about as good as any fit could be.
 test "pits in a fan downwind never give an axis that points upwind" (
