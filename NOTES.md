@@ -2,8 +2,9 @@
 
 ## Open questions about the spec
 - **Does a fit's "sum of squared errors" count the search's slight pull toward a moderate shape?**
-  Not in deciding whether a fit is about as good: only the pits' errors count, as in `misfit`. It
-  does in ranking which fit is closest, since it's part of what the search minimizes.
+  Here it doesn't. Only the pits' errors, as in `misfit`, decide which fit on the pits' side is
+  closest and whether it's about as good. The fit that it's compared with, which is reported
+  otherwise, is the search's own best, and that does count the pull.
 
 ## Rules that must always hold
 1. The axis bearing is in tenths of a degree, from 0 up to but not including 3600.

@@ -48,6 +48,7 @@ pub fn Thinning.extent(self, thickness: Thickness) -> Extent {
 
 const unknown_count = 6
 const bearing_unknown = 0
+const offset_unknown = 4
 type Slope = Dual<F64, unknown_count>
 type Minimum = Estimate<unknown_count>
 
@@ -67,16 +68,19 @@ pub fn fit(vent: Position, samples: [Sample]) -> Thinning {
   scale_m = typical_distance_m(vent, samples)
   points = samples.map(sample => Point(vent, scale_m, sample))
   minima = search(points)
-  closest = closest_of(minima) else panic("there are several starts")
+  closest = minima.min_by(minimum => minimum.sum_of_squares) else panic("there are several starts")
   deviation = noise(squared_error(closest, points), points.size)
 
   // Pits in a fan on one side of the vent fit a wind either way about equally well. People dig
   // where the ash fell, so the pits' side settles it.
   var reported = closest
   if pits_side(vent, samples) is some(side) and not points_toward(closest, side) {
-    most_error = squared_error(closest, points) + deviation * deviation
-    as_good = minima.filter(minimum => squared_error(minimum, points) <= most_error)
-    reported = closest_of(as_good.filter(minimum => points_toward(minimum, side))) else closest
+    candidates = minima + [search_toward(side, closest, points)]
+    on_side = candidates.filter(minimum => points_toward(minimum, side))
+    if on_side.min_by(minimum => squared_error(minimum, points)) is some(other)
+        and squared_error(other, points) <= squared_error(closest, points) + deviation * deviation {
+      reported = other
+    }
   }
 
   model = Model.from_unknowns(reported.unknowns)
@@ -100,13 +104,21 @@ fn search(points: [Point]) -> List<Minimum> {
   })
 }
 
+// In a narrow fan, every one of `search`'s starts can end up pointing away from the pits. This
+// starts again from such a minimum, turned to their side. It's also nearly centered on the vent,
+// where a turn changes it least, or the search would sometimes swing straight back.
+fn search_toward(side: Bearing, away: Minimum, points: [Point]) -> Minimum {
+  var start = copy away.unknowns
+  start[bearing_unknown] = bearing.to_radians(side)
+  start[offset_unknown] = -1.0  // About an eighth of the semi-major axis.
+  least_squares.minimize(start, unknowns => residuals(unknowns, points))
+}
+
 // The bearing and the vent thickness have no moderate value, so they get no prior.
 fn residuals(unknowns: [Slope; unknown_count], points: [Point]) -> List<Slope> {
   priors = unknowns[2..].map(unknown => unknown * prior_weight)
   Model.from_unknowns(unknowns).errors(points) + priors
 }
-
-fn closest_of(minima: [Minimum]) -> Minimum? { minima.min_by(minimum => minimum.sum_of_squares) }
 
 // Unlike a minimum's `sum_of_squares`, this leaves out the priors.
 fn squared_error(minimum: Minimum, points: [Point]) -> F64 {

@@ -110,28 +110,52 @@ fn any_truth(tenths: Bearing, seed: Int) -> Truth {
   }
 }
 
+// Searches from many shapes, where `fit` tries just one.
+fn has_fit_toward(side: Bearing, samples: [Sample]) -> Bool {
+  scale_m = typical_distance_m(vent, samples)
+  points = samples.map(sample => Point(vent, scale_m, sample))
+  for offset in [-1.0, 0.0, 1.0] {
+    for width in [-1.5, -0.5, 0.5] {
+      start = [bearing.to_radians(side), F64(2_000).ln(), 1.0, 0.0, offset, width]
+      found = least_squares.minimize(start, unknowns => residuals(unknowns, points))
+      if tenths_apart(bearing.from_radians(found.unknowns[0]), side) <= 900 { return true }
+    }
+  }
+
+  false
+}
+
 type FanSize = Int where 6 <= it <= 15
 type FanDegrees = Int where 10 <= it <= 70
 
 // With so little noise, the true deposit is about as good as any fit could be.
-test "pits in a fan downwind never give an axis that points upwind" (
+test "pits in a fan downwind never give an axis that points away from them" (
   tenths: Bearing,
   degrees: FanDegrees,
   count: FanSize,
   seed: u32,
 ) {
   samples = any_truth(tenths, seed).dig_sector(0.0, F64(degrees), count, 0.03, seed)
-  expect tenths_apart(fit(vent, samples).bearing, tenths) < 900
+  found = fit(vent, samples)
+  east_m = samples.sum(sample => F64(sample.position.easting_m - vent.easting_m))
+  north_m = samples.sum(sample => F64(sample.position.northing_m - vent.northing_m))
+  side = bearing.from_radians(east_m.atan2(north_m))
+
+  // A few pits that are nearly in a line may have no fit on their side, or fit a crosswind best.
+  // Then the error has to say so.
+  expect tenths_apart(found.bearing, side) <= 900 or not has_fit_toward(side, samples)
+  expect tenths_apart(found.bearing, tenths) < 900 or found.bearing_error >= 800
 }
 
-// Two pits downwind settle the direction, though they may leave the exact bearing loose.
+// Two pits well downwind settle the direction, though they may leave the exact bearing loose.
 test "pits that are clear give the true direction, though most are upwind" (
   tenths: Bearing,
   seed: u32,
 ) {
   truth = any_truth(tenths, seed)
   upwind = truth.dig_sector(120.0, 180.0, 24, 0.1, seed)
-  found = fit(vent, upwind + truth.dig_sector(0.0, 60.0, 2, 0.1, seed))
+  downwind = truth.dig_sector(0.0, 60.0, 10, 0.1, seed).sorted_by(sample => sample.thickness_mm)
+  found = fit(vent, upwind + downwind[..2])
   expect tenths_apart(found.bearing, tenths) < min(900, 4 * found.bearing_error)
 }
 
@@ -189,6 +213,19 @@ test "of several fits on the pits' side, the closest is reported" {
   expect found.bearing == 1_760 and found.bearing_error == tenths_apart(1_760, 3_515)
 }
 
+test "two pits close to the vent don't settle an upwind survey, and the error says so" {
+  (truth, seed) = (any_truth(0, 1_023_400_004), 1_023_400_004)
+  upwind = truth.dig_sector(120.0, 180.0, 24, 0.1, seed)
+  found = fit(vent, upwind + truth.dig_sector(0.0, 60.0, 2, 0.1, seed))
+  expect tenths_apart(found.bearing, 1_800) <= 10 and found.bearing_error >= 1_700
+}
+
+test "fits on the pits' side are ranked by the pits' errors, without the priors" {
+  // With the priors, a crosswind of 910 would beat the true direction.
+  samples = any_truth(0, 1).dig_sector(0.0, 11.0, 6, 0.03, 1)
+  expect tenths_apart(fit(vent, samples).bearing, 0) <= 50
+}
+
 // Each of the evenly spaced starts slides into the fit that points upwind.
 test "a fan's downwind fit is found even if it's hard to reach" {
   samples = [
@@ -201,6 +238,16 @@ test "a fan's downwind fit is found even if it's hard to reach" {
   ]
   found = fit(vent, samples)
   expect tenths_apart(found.bearing, 201) <= 10 and found.bearing_error >= 1_700
+}
+
+test "it's found even where the upwind fit, just turned around, would swing back" {
+  found = fit(vent, any_truth(0, 3_321_194_773).dig_sector(0.0, 10.0, 6, 0.03, 3_321_194_773))
+  expect tenths_apart(found.bearing, 0) <= 50 and found.bearing_error >= 1_700
+}
+
+test "pits with no fit on their side get the closest, with a wide error" {
+  found = fit(vent, any_truth(0, 13_172_739).dig_sector(0.0, 10.0, 6, 0.03, 13_172_739))
+  expect found.bearing == 1_774 and found.bearing_error == 1_350
 }
 
 test "a deposit that doesn't thin has no room on Earth for a thin isopach" {
