@@ -48,10 +48,13 @@ def wait_until_up(copy):
     raise AssertionError("the server didn't start")
 
 
-def make_pit(number):
-    """A pit on an isopach of a known deposit, with the longest label and 20% noise."""
+def make_pit(number, turns=(0, math.tau)):
+    """A pit on an isopach of a known deposit, with the longest label and 20% noise.
+
+    `turns` is the part of the isopach that it may lie on, in radians from the downwind end.
+    """
     rng = random.Random(number)
-    reach, turn = rng.uniform(500, 20000), rng.uniform(0, math.tau)
+    reach, turn = rng.uniform(500, 20000), rng.uniform(*turns)
     along, across = reach * (0.7 + math.cos(turn)), reach * 0.5 * math.sin(turn)
     return {
         "label": str(number).rjust(100, "\N{VOLCANO}"),
@@ -63,13 +66,13 @@ def make_pit(number):
     }
 
 
-def add_deposit(name, pit_count):
+def add_deposit(name, pits):
     """Returns its path. The pits go straight into the database, which is much quicker."""
     vent = {"easting_m": 0, "northing_m": 0}
     deposit_id = ok(0, "POST", "/deposits", {"name": name, "vent": vent, "contours_mm": CONTOURS})["id"]
     rows = "".join(
         "{}\t{label}\t{position[easting_m]}\t{position[northing_m]}\t{thickness_mm}\n".format(deposit_id, **pit)
-        for pit in map(make_pit, range(pit_count))
+        for pit in pits
     )
     load = "copy pit (deposit_id, label, easting_m, northing_m, thickness_mm) from stdin (encoding 'utf8')"
     subprocess.run(["psql", "-qc", load, os.environ["DATABASE_URL"]], input=rows.encode(), check=True)
@@ -77,7 +80,8 @@ def add_deposit(name, pit_count):
 
 
 def check():
-    small, large = add_deposit("small", 20), add_deposit("large", MAX_PITS - 20)
+    small = add_deposit("small", map(make_pit, range(20)))
+    large = add_deposit("large", map(make_pit, range(MAX_PITS - 20)))
     small_fits = ok(0, "GET", f"{small}/fits")
 
     with ThreadPoolExecutor(12) as pool:
@@ -110,6 +114,12 @@ def check():
     assert ok(0, "GET", f"{small}/fits") == small_fits
 
 
+def check_fan():
+    fan = add_deposit("fan", (make_pit(number, turns=(-0.4, 0.4)) for number in range(MAX_PITS)))
+    axis = ok(0, "GET", f"{fan}/fits")["axis"]
+    assert abs(axis["bearing_tenths"] - 1234) <= 10 and axis["bearing_error_tenths"] >= 1700, axis
+
+
 servers = [
     subprocess.Popen([os.environ["PROGRAM"]], env={**os.environ, "PORT": str(port), "ADMIN_TOKEN": TOKEN})
     for port in PORTS
@@ -118,6 +128,7 @@ try:
     wait_until_up(0)
     wait_until_up(1)
     check()
+    check_fan()
 finally:
     for server in servers:
         server.terminate()
