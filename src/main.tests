@@ -82,6 +82,45 @@ test "a deposit's contours have to fall strictly, and it has to require enough p
   })
 }
 
+// Returns this many thicknesses, falling to 1 mm.
+fn falling(count: Int) -> List<Text> { List.filled_by(count, i => "{count - i}") }
+
+test "a list has up to 100 contours, in a deposit or in a query" {
+  with_server(() => {
+    (most, too_many) = (falling(100), falling(101))
+    expect post_deposit(admin(), "Unit A", "\"contours_mm\":[{too_many.join(",")}]").status() == 400
+    expect post_deposit(admin(), "Unit A", "\"contours_mm\":[{most.join(",")}]").status() == 201
+
+    _ = dig("/deposits/1")
+    (fits, also) = ("/deposits/1/fits", "&contours_mm=")
+    usual = admin().get(fits)
+    expect usual.int_at("contours.size") == 100
+    expect admin().get("{fits}?contours_mm={most.join(also)}").body == usual.body
+    expect admin().get("{fits}?contours_mm={too_many.join(also)}").status() == 400
+  })
+}
+
+// Each of these characters takes four bytes.
+fn text_of(char_count: Int) -> Text { "🌋".repeat(char_count) }
+
+test "a name has up to 200 characters and a label up to 100, and each is compared exactly" {
+  with_server(() => {
+    for name in [text_of(0), text_of(201)] { expect post_deposit(admin(), name).status() == 400 }
+    deposit = add_deposit(text_of(200))
+    expect admin().get(deposit).text_at("name") == text_of(200)
+
+    expect admin().post("{deposit}/pits", pit_json(text_of(101), 0, 0, "1")).status() == 400
+    id = admin().post("{deposit}/pits", pit_json(text_of(100), 0, 0, "1")).int_at("id")
+    expect admin().put("{deposit}/pits/{id}", pit_json(text_of(101), 0, 0, "1")).status() == 400
+    expect admin().get("{deposit}/pits").text_at("items.0.label") == text_of(100)
+
+    for text in ["Unit A", "unit a", "Unit A "] {
+      expect post_deposit(admin(), text).status() == 201
+      expect admin().post("{deposit}/pits", pit_json(text, 0, 0, "1")).status() == 201
+    }
+  })
+}
+
 test "a researcher reads every deposit, and a stranger none" {
   with_server(() => {
     (first, second) = (post_deposit(admin(), "Unit A"), post_deposit(admin(), "Unit B"))
@@ -147,6 +186,20 @@ test "a measurement that's out of range is refused" {
       pit_json("P1", 0, 0, "1000000.01"),
     ] {
       expect admin().post("{deposit}/pits", pit).status() == 400
+    }
+  })
+}
+
+test "a measurement at the ends of its ranges is kept exactly" {
+  with_server(() => {
+    deposit = add_deposit("Unit A")
+    for i, (east_m, north_m, thickness) in [
+      (20_000_000, -20_000_000, "1000000.00"),
+      (-20_000_000, 20_000_000, "0.01"),
+    ] {
+      pit = pit_json("P{i}", east_m, north_m, thickness, origin)
+      expect admin().post("{deposit}/pits", pit).status() == 201
+      expect admin().get("{deposit}/pits").json_at("items.{i}") == "\{\"id\":{i + 1},{pit[1..]}"
     }
   })
 }
@@ -390,6 +443,53 @@ test "a fit is reused, whatever the reader and the thicknesses" {
     expect bo.get("{deposit}/fits").body == first.body
     expect bo.get("{deposit}/fits?contours_mm=3").text_at("fitted_at") == first.text_at("fitted_at")
     expect count_fits(since) == 1
+  })
+}
+
+test "a new label keeps the fit, and is listed" {
+  with_server(() => {
+    deposit = add_deposit("Unit A")
+    (pit, fits) = ("{deposit}/pits/{dig(deposit)[0]}", "{deposit}/fits")
+    before = admin().get(fits)
+
+    wait(1m)
+    expect admin().put(pit, pit_json("renamed", -1_600, 0, "100")).status() == 200
+    after = admin().get(fits)
+    expect after.text_at("contributing_pits.0.label") == "renamed"
+    expect after.body == before.body.replace(`"P0"`, `"renamed"`)
+  })
+}
+
+test "correcting or removing a pit that stays at zero keeps the fit" {
+  with_server(() => {
+    deposit = add_deposit("Unit A")
+    id = admin().post("{deposit}/pits", pit_json("bare", 9_000, 0, "0")).int_at("id")
+    _ = dig(deposit)
+    (pit, fits) = ("{deposit}/pits/{id}", "{deposit}/fits")
+    before = admin().get(fits)
+
+    wait(1m)
+    expect admin().put(pit, pit_json("moved", -700, 300, "0")).status() == 200
+    expect admin().get(fits).body == before.body
+    expect admin().delete(pit).status() == 204
+    expect admin().get(fits).body == before.body
+  })
+}
+
+test "deposits with the same pits get their own fits, around their own vents" {
+  with_server(() => {
+    // The pits' isopachs are centered 600 and 1,200 m west of the usual vent.
+    western_vent = Position { ..usual_vent, easting_m: usual_vent.easting_m - 1_800 }
+    expect post_deposit(admin(), "Unit A").status() == 201
+    expect post_deposit(admin(), "Unit B", vent: western_vent).status() == 201
+    _ = (dig("/deposits/1"), dig("/deposits/2"))
+
+    (unit_a, unit_b) = (admin().get("/deposits/1/fits"), admin().get("/deposits/2/fits"))
+    expect has_bearing(unit_a, 2_700) and has_bearing(unit_b, 900)
+
+    wait(1m)
+    expect admin().get("/deposits/1/fits").body == unit_a.body
+    expect admin().get("/deposits/2/fits").body == unit_b.body
   })
 }
 
