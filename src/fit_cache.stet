@@ -12,11 +12,14 @@ import ./thinning { Sample, Thinning }
 pub data Inputs is Json { deposit_id: Int, vent: Position, samples: List<Sample> }
 pub data Fit is Json { thinning: Thinning, fitted_at: Moment }
 
+pub fn get(request: http.Request, inputs: Inputs) -> Fit {
+  in_turn(inputs.deposit_id, () => reuse_or_fit(request, inputs))
+}
+
 // A deposit's readers take turns. Otherwise one who misses the cache just as another's fit ends
 // would work that fit out again.
-pub fn get(request: http.Request, inputs: Inputs) -> Fit {
-  slots.run_when_free("fit {inputs.deposit_id}", () => 1, 20s, () => reuse_or_fit(request, inputs))
-    else fail error.new(503, code: "busy")
+pub fn in_turn<T>(deposit_id: Int, work: fn() -> T fails error.Error) -> T {
+  slots.run_when_free("fit {deposit_id}", () => 1, 20s, work) else fail error.new(503, code: "busy")
 }
 
 // A `cached.Source` can't call `compute`, so its fits would hold up the core's other requests. With

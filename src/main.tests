@@ -8,7 +8,9 @@ import server/scenarios {
   Checkpoint, Reply, TestClient, anonymous, as_user, becomes_true, checkpoint, day, kill, start,
   wait,
 }
+import server/slots
 import server/test_db
+import ./fit_cache
 import ./measures { Position }
 
 with scenarios
@@ -550,6 +552,34 @@ test "readers who race a correction get the old fit or the new, and never a mix"
     }
 
     expect admin().get(fits).body == replies[0].body and count_fits(since) <= 2
+  })
+}
+
+// A fit takes no simulated time, so a task beside the server stands in for a slow one. It holds the
+// first deposit's turn from the start.
+fn serve_with_slow_fit(fit_time: Duration) -> u8 {
+  with slots.Slots = slots.SlotTable.new() {
+    (exit_code, _) = tasks.all(main, () => {
+      _ = fit_cache.in_turn(1, () => tasks.sleep(fit_time)) catch _ { panic("the turn is free") }
+    })
+
+    exit_code
+  }
+}
+
+test "a reader waits 20 s for a deposit that's being fitted, and nobody else waits" {
+  (fit_time, status, waited) = each((19s, 200, 19s), (25s, 503, 20s))
+  began = Clock.monotonic()
+  test_db.run(() => serve_with_slow_fit(fit_time), database.Migrations.steps, () => {
+    (unit_a, unit_b) = (add_deposit("Unit A"), add_deposit("Unit B"))
+    _ = (dig(unit_a), dig(unit_b))
+    expect admin().get("{unit_b}/fits").status() == 200
+    expect Clock.monotonic() - began < 1s
+
+    patient = admin().with_timeout(1m)
+    expect patient.get("{unit_a}/fits").status() == status
+    expect waited <= Clock.monotonic() - began < waited + 1s
+    expect patient.get("{unit_a}/fits").int_at("axis.bearing_tenths") == 2_700
   })
 }
 
