@@ -41,7 +41,8 @@
   same one, the thinner is made a meter larger.
 - A change that can't alter a fit keeps it, with its `fitted_at`. That's a new label, or any work on
   a pit that stays at zero. Undoing a correction may bring the earlier fit back.
-- Fits are kept in each copy's memory. After a restart, or if the cache fills, the next request
-  works out the same fit again, with a new `fitted_at`.
+- Each copy keeps every deposit's latest fit in its memory, with the pits behind it, at about 24
+  bytes a pit. After a restart, the next request works out the same fit again, with a new
+  `fitted_at`.
 - A request for a deposit that's being fitted waits for that fit. After 20 s it gets 503, and can be
   sent again.

@@ -8,4 +8,3 @@ limits src/main.stet
   // One file says which rows a statement can reach. Plain SQL can reach any.
   only src/access may use server/tables
   only src/survey may use db.unchecked
-  only src/fit_cache may use cached.any_answer

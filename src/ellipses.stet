@@ -1,6 +1,5 @@
 // Nested ellipses along a dispersal axis. They're copies of one shape, scaled about the vent. The
 // numbers here are exact, so rounding can't make two ellipses touch or cross.
-import json { Json }
 import ./measures { max_distance_m }
 
 part proofs/ellipses
@@ -12,7 +11,7 @@ pub data Ellipse { center_downwind_m: Meters, semi_major_m: Meters, semi_minor_m
 
 // An ellipse's other two lengths, in thousandths of its semi-major axis. The offset is less than
 // that axis, so the vent is inside, which is what makes the scaled copies nest.
-pub data Shape is Json { offset: Offset, width: Width }
+pub data Shape { offset: Offset, width: Width }
 pub type Offset = Int where 0 <= it < 1_000
 pub type Width = Int where 1 <= it <= 1_000
 

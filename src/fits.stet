@@ -21,6 +21,8 @@ fn show_fits(
   deposit_id: Int,
   chosen: Chosen,
 ) -> Report {
+  asked_at = Clock.now()
+
   // The snapshot ends before the fit begins, so a slow fit doesn't hold a database connection.
   (deposit, saved_pits) = db.snapshot(tx => {
     (deposits.load(caller, edit tx, deposit_id), pits.load(caller, edit tx, deposit_id))
@@ -28,6 +30,6 @@ fn show_fits(
 
   contours_mm = if chosen.contours_mm.is_empty() { deposit.contours_mm } else { chosen.contours_mm }
   report.make(deposit, saved_pits, contours_mm, samples => {
-    fit_cache.get(request, Inputs { deposit_id, vent: deposit.vent, samples })
+    fit_cache.get(request, Inputs { deposit_id, vent: deposit.vent, samples }, asked_at)
   })
 }

@@ -59,7 +59,7 @@ pub fn make(
 
   samples =
     contributing_pits.map(pit => Sample { position: pit.position, thickness_mm: pit.thickness_mm })
-  Fit { thinning: found, fitted_at } = fit(samples)
+  Fit { thinning: found, fitted_at, .. } = fit(samples)
   :fitted(Fitted {
     fitted_at,
     axis: Axis { bearing_tenths: found.bearing, bearing_error_tenths: found.bearing_error },

@@ -5,7 +5,6 @@
 //
 // The six unknowns are the vent thickness, the decay, the exponent, and the ellipse's bearing,
 // offset and width. They minimize the squared error in the logarithm of the pits' thicknesses.
-import json { Json }
 import math { pi, tau }
 import extra/dual { Dual, Elementary }
 import ./bearing { Bearing }
@@ -13,7 +12,7 @@ import ./ellipses { Reach, Shape }
 import ./least_squares { Estimate }
 import ./measures { Position, Thickness, max_distance_m }
 
-pub data Sample is Json { position: Position, thickness_mm: Thickness }
+pub data Sample { position: Position, thickness_mm: Thickness }
 
 pub type Thinning {
   pub readonly bearing: Bearing,
@@ -27,8 +26,6 @@ pub type Thinning {
   exponent: F64,
   scale_m: F64,
 }
-
-pub Thinning is Json
 
 pub type Extent = reaches(Reach) | too_thick | too_wide
 

@@ -258,7 +258,7 @@ test "a deposit that doesn't thin has no room on Earth for a thin isopach" {
 type Samples = List<Sample> where 1 <= it.size <= 12
 
 // Pits of zero are raised to the least thickness, since the fit is never given one.
-test "any pits give a fit that can be cached" (
+test "any pits give a fit, and the same one again" (
   any_vent: Position,
   drawn: Samples,
   contour: Thickness,
@@ -266,6 +266,6 @@ test "any pits give a fit that can be cached" (
   samples = drawn.map(sample => Sample { ..sample, thickness_mm: max(sample.thickness_mm, 0.01) })
   found = fit(any_vent, samples)
   expect found.misfit >= 0.0 and 0 <= found.bearing_error <= 1_800 and found.decay > 0.0
-  expect json.decode<Thinning>(json.encode(found)) == found
+  expect fit(any_vent, samples) == found
   if contour > 0 { _ = found.extent(contour) }
 }

@@ -1,0 +1,34 @@
+import ./measures { Thickness }
+
+const vent = Position { easting_m: 0, northing_m: 0 }
+
+fn inputs_of(deposit_id: Int, thickness_mm: Thickness) -> Inputs {
+  Inputs { deposit_id, vent, samples: [Sample { position: vent, thickness_mm }] }
+}
+
+fn at(seconds: Int) -> Moment { Moment.from_seconds(seconds) }
+
+fn KeptFits.fit(edit self, inputs: Inputs, asked: Int, ended: Int) {
+  found = thinning.fit(inputs.vent, inputs.samples)
+  @keep(Fit { inputs, thinning: found, fitted_at: at(ended) }, at(asked))
+}
+
+test "a new fit replaces its own deposit's last, and no other's" {
+  var kept = KeptFits()
+  kept.fit(inputs_of(1, 5), asked: 0, ended: 1)
+  kept.fit(inputs_of(2, 5), asked: 2, ended: 3)
+  kept.fit(inputs_of(2, 6), asked: 4, ended: 5)
+  expect kept.find(inputs_of(1, 5))?.fitted_at == at(1)
+  expect kept.find(inputs_of(2, 5)) is none
+  expect kept.find(inputs_of(2, 6))?.fitted_at == at(5)
+}
+
+test "a slow reader of the old pits doesn't push out the fit of the new ones" {
+  var kept = KeptFits()
+  kept.fit(inputs_of(1, 6), asked: 1, ended: 2)
+  kept.fit(inputs_of(1, 5), asked: 0, ended: 3)
+  expect kept.find(inputs_of(1, 6))?.fitted_at == at(2)
+
+  kept.fit(inputs_of(1, 7), asked: 4, ended: 5)
+  expect kept.by_deposit[1].size == 1
+}
