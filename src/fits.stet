@@ -3,7 +3,7 @@ import server/db
 import server/http { SignedIn }
 import server/verbs { Verbs }
 import ./deposits
-import ./fit_cache { Inputs }
+import ./fit_cache
 import ./measures { Contours }
 import ./pits
 import ./report { Report }
@@ -21,6 +21,16 @@ fn show_fits(
   deposit_id: Int,
   chosen: Chosen,
 ) -> Report {
+  // The report is made from the deposit and the pits that this request loaded.
+  claim before report.make(shown, shown_pits, shown_contours, _) {
+    deposits.load(deposit_id: deposit_id) returned shown
+      and pits.load(deposit_id: deposit_id) returned shown_pits
+      and shown_contours
+        == if chosen.contours_mm.size > 0 { chosen.contours_mm } else { shown.contours_mm }
+  }
+
+  claim if succeeds { report.make returned result }
+
   asked_at = Clock.now()
 
   // The snapshot ends before the fit begins, so a slow fit doesn't hold a database connection.
@@ -29,7 +39,5 @@ fn show_fits(
   })
 
   contours_mm = if chosen.contours_mm.is_empty() { deposit.contours_mm } else { chosen.contours_mm }
-  report.make(deposit, saved_pits, contours_mm, samples => {
-    fit_cache.get(request, Inputs { deposit_id, vent: deposit.vent, samples }, asked_at)
-  })
+  report.make(deposit, saved_pits, contours_mm, inputs => fit_cache.get(request, inputs, asked_at))
 }

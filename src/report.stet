@@ -4,7 +4,7 @@ import json { Json }
 import ./bearing { Bearing }
 import ./contours { Contour, are_nested }
 import ./deposits { Deposit }
-import ./fit_cache { Fit }
+import ./fit_cache { Fit, Inputs }
 import ./measures { Contours }
 import ./pits { SavedPit }
 import ./thinning { Sample }
@@ -29,13 +29,14 @@ pub fn make(
   deposit: Deposit,
   pits: [SavedPit],
   chosen: Contours,
-  fit: fn([Sample]) -> Fit fails error.Error,
+  fit: fn(Inputs) -> Fit fails error.Error,
 ) -> Report {
   spec above_zero = pits.count(pit => pit.thickness_mm > 0)
   claim if above_zero < deposit.required_pits {
     succeeds
       and result is :needs_pits(short)
       and short.more_pits_needed == deposit.required_pits - above_zero
+      and short.required_pits == deposit.required_pits
   } else if succeeds {
     result is :fitted(_)
   }
@@ -51,6 +52,20 @@ pub fn make(
       and are_nested(listed)
   }
 
+  // All of it comes from one fit, to just the pits that are listed, around this deposit's vent.
+  claim if succeeds and result is :fitted(fitted) {
+    listed = fitted.contributing_pits.map(pit => Sample {
+      position: pit.position,
+      thickness_mm: pit.thickness_mm,
+    })
+
+    own = thinning.fit(deposit.vent, listed)
+    fitted.axis.bearing_tenths == own.bearing
+      and fitted.axis.bearing_error_tenths == own.bearing_error
+      and Misfit.from_float(own.misfit, :half_even) == fitted.misfit
+      and fitted.contours == contours.draw(own, deposit.vent, listed, chosen)
+  }
+
   contributing_pits = pits.filter(pit => pit.thickness_mm > 0)
   more_pits_needed = deposit.required_pits - contributing_pits.size
   if more_pits_needed > 0 {
@@ -59,7 +74,8 @@ pub fn make(
 
   samples =
     contributing_pits.map(pit => Sample { position: pit.position, thickness_mm: pit.thickness_mm })
-  Fit { thinning: found, fitted_at, .. } = fit(samples)
+  Fit { thinning: found, fitted_at, .. } =
+    fit(Inputs { deposit_id: deposit.id.value, vent: deposit.vent, samples })
   :fitted(Fitted {
     fitted_at,
     axis: Axis { bearing_tenths: found.bearing, bearing_error_tenths: found.bearing_error },
