@@ -23,6 +23,15 @@ pub spec fn are_nested(contours: [Contour]) -> Bool {
   }
 }
 
+// No contour lacks an ellipse between two that have one.
+pub spec fn has_no_gap(contours: [Contour]) -> Bool {
+  every k in 0..contours.size, j in 0..k, i in 0..j {
+    if contours[i].ellipse is not none and contours[k].ellipse is not none {
+      contours[j].ellipse is not none
+    }
+  }
+}
+
 // `fitted` is the fit to these samples, around this vent.
 pub fn draw(
   fitted: Thinning,
@@ -37,8 +46,9 @@ pub fn draw(
   }
 
   claim are_nested(result)
+  claim has_no_gap(result)
 
-  extents = chosen.map(thickness => fitted.extent(thickness))
+  extents = fitted.extents(chosen)
   nested = ellipses.nest(fitted.shape, extents.map(extent => extent.reach()))
   List.filled_by(chosen.size, i => Contour {
     thickness_mm: chosen[i],

@@ -2,7 +2,7 @@
 import error
 import json { Json }
 import ./bearing { Bearing }
-import ./contours { Contour, are_nested }
+import ./contours { Contour, are_nested, has_no_gap }
 import ./deposits { Deposit }
 import ./fit_cache { Fit, Inputs }
 import ./measures { Contours }
@@ -50,6 +50,7 @@ pub fn make(
       and (every i in 0..listed.size { listed[i].thickness_mm == chosen[i] })
       and (every i in 1..listed.size { listed[i - 1].thickness_mm > listed[i].thickness_mm })
       and are_nested(listed)
+      and has_no_gap(listed)
   }
 
   // All of it comes from one fit, to just the pits that are listed, around this deposit's vent.

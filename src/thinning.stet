@@ -10,7 +10,7 @@ import extra/dual { Dual, Elementary }
 import ./bearing { Bearing }
 import ./ellipses { Reach, Shape }
 import ./least_squares { Estimate }
-import ./measures { Position, Thickness, max_distance_m }
+import ./measures { Contours, Position, Thickness, max_distance_m }
 
 pub data Sample { position: Position, thickness_mm: Thickness }
 
@@ -33,8 +33,33 @@ pub fn Extent.reach(self) -> Reach? {
   if self is :reaches(reach) { reach } else { none }
 }
 
+// The order that the cases come in, as a deposit thins.
+pub table rank(extent: Extent) -> Int {
+  :too_thick  => 0
+  :reaches(_) => 1
+  :too_wide   => 2
+}
+
+// Returns each contour's extent. The formula puts them in order, but that rests on how `ln` and
+// `pow` round, so one that would fall back to an earlier case repeats the last instead.
+pub fn Thinning.extents(self, chosen: Contours) -> List<Extent> {
+  claim result.size == chosen.size
+  claim every j in 0..result.size, i in 0..j { rank(result[i]) <= rank(result[j]) }
+  claim every i in 0..result.size {
+    own = @extent(chosen[i])
+    result[i] == if i > 0 and rank(own) < rank(result[i - 1]) { result[i - 1] } else { own }
+  }
+
+  var extents = chosen.map(thickness => @extent(thickness))
+  for i in 1..extents.size {
+    if rank(extents[i]) < rank(extents[i - 1]) { extents[i] = extents[i - 1] }
+  }
+
+  extents
+}
+
 // Returns how far the isopach of this thickness reaches, or why there's none.
-pub fn Thinning.extent(self, thickness: Thickness) -> Extent {
+fn Thinning.extent(self, thickness: Thickness) -> Extent {
   require thickness > 0
 
   fall = @log_vent_thickness - log_of(thickness)

@@ -269,3 +269,39 @@ test "any pits give a fit, and the same one again" (
   expect fit(any_vent, samples) == found
   if contour > 0 { _ = found.extent(contour) }
 }
+
+// It's 1000.005 mm thick at the vent, and e times thinner at 20,000 km, which is 367.881 mm.
+fn wide_deposit() -> Thinning {
+  Thinning {
+    ..fit(vent, [sample_at(0.0, 0.0, 1.0)]),
+    log_vent_thickness: 1_000.005.ln(),
+    decay: 1.0,
+    exponent: 1.0,
+    scale_m: 20_000_000.0,
+  }
+}
+
+test "isopachs end at the vent's thickness, and at 20,000 km" {
+  found = wide_deposit()
+  expect found.extent(1_000.01) is :too_thick and found.extent(1_000) == :reaches(100)
+  expect found.extent(367.89) == :reaches(19_999_526) and found.extent(367.88) is :too_wide
+}
+
+test "a contour's extent doesn't depend on which others are chosen" (
+  any_vent: Position,
+  drawn: Samples,
+) {
+  samples = drawn.map(sample => Sample { ..sample, thickness_mm: max(sample.thickness_mm, 0.02) })
+  found = fit(any_vent, samples)
+  for sample in samples {
+    chosen: Contours = [sample.thickness_mm, sample.thickness_mm - 0.01]
+    expect found.extents(chosen) == chosen.map(thickness => found.extent(thickness))
+  }
+}
+
+test "a formula that's out of order still leaves no gap among the extents" {
+  // With this exponent, the thinner an isopach is, the less far it reaches.
+  found = Thinning { ..wide_deposit(), exponent: -1.0 }
+  expect found.extent(500) is :too_wide and found.extent(100) is :reaches(_)
+  expect found.extents([2_000, 500, 100]) == [:too_thick, :too_wide, :too_wide]
+}
