@@ -48,6 +48,26 @@ pub fn draw(
   claim are_nested(result)
   claim has_no_gap(result)
 
+  // Each ellipse is the fit's shape at the fit's reach, and is centered on the fit's axis.
+  claim every i, contour in result {
+    match fitted.extents(chosen)[i] {
+      :too_thick => contour.kind is :too_thick and contour.center is none
+      :too_wide => contour.kind is :too_wide and contour.center is none
+      :reaches(reach_m) => contour.ellipse is some(ellipse)
+        and ellipses.has_shape(ellipse, fitted.shape)
+        and ellipses.has_reach(result.map(each => each.ellipse), i, reach_m)
+        and contour.center == center_of(ellipse, vent, fitted.bearing)
+    }
+  }
+
+  claim every contour in result {
+    if contour.ellipse is not none {
+      (contour.kind is :extrapolated)
+        == ((every sample in samples { contour.thickness_mm > sample.thickness_mm })
+          or (every sample in samples { contour.thickness_mm < sample.thickness_mm }))
+    }
+  }
+
   extents = fitted.extents(chosen)
   nested = ellipses.nest(fitted.shape, extents.map(extent => extent.reach()))
   List.filled_by(chosen.size, i => Contour {

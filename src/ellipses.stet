@@ -34,6 +34,25 @@ pub spec fn lies_inside(inner: Ellipse, outer: Ellipse) -> Bool {
   }
 }
 
+pub spec fn has_shape(ellipse: Ellipse, shape: Shape) -> Bool {
+  1_000 * ellipse.center_downwind_m.units == shape.offset * ellipse.semi_major_m.units
+    and 1_000 * ellipse.semi_minor_m.units == shape.width * ellipse.semi_major_m.units
+}
+
+// The ellipse at `at` has this reach. Or it's larger, but only by enough to be a meter past an
+// earlier one, or the vent.
+pub spec fn has_reach(nested: [Ellipse?], at: Int, reach_m: Int) -> Bool {
+  length = semi_major_mm(nested, at)
+  length == 1_000 * reach_m
+    or length > 1_000 * reach_m
+      and any before in -1..at { length == semi_major_mm(nested, before) + 1_000 }
+}
+
+// It's zero where there's no ellipse.
+spec fn semi_major_mm(nested: [Ellipse?], at: Int) -> Int {
+  if 0 <= at < nested.size and nested[at] is some(ellipse) { ellipse.semi_major_m.units } else { 0 }
+}
+
 fn Shape.scaled(self, semi_major_m: Int) -> Ellipse {
   Ellipse {
     center_downwind_m: Meters.units(@offset * semi_major_m),
@@ -47,6 +66,12 @@ fn Shape.scaled(self, semi_major_m: Int) -> Ellipse {
 pub fn nest(shape: Shape, reaches: [Reach?]) -> List<Ellipse?> {
   claim result.size == reaches.size
   claim every i in 0..reaches.size { (result[i] is none) == (reaches[i] is none) }
+  claim every at in 0..reaches.size {
+    if reaches[at] is some(reach_m) and result[at] is some(ellipse) {
+      has_shape(ellipse, shape) and has_reach(result, at, reach_m)
+    }
+  }
+
   claim every outer_at in 0..result.size, inner_at in 0..outer_at {
     if result[inner_at] is some(inner) and result[outer_at] is some(outer) {
       lies_inside(inner, outer)
@@ -54,7 +79,13 @@ pub fn nest(shape: Shape, reaches: [Reach?]) -> List<Ellipse?> {
   }
 
   var nested = List<Ellipse?>(), last_m = 0
+  spec var last_at = -1
   for at, reach in reaches {
+    invariant -1 <= last_at < at and semi_major_mm(nested, last_at) == 1_000 * last_m
+    invariant every i in 0..at {
+      if reaches[i] is some(reach_m) { has_reach(nested, i, reach_m) }
+    }
+
     invariant nested.size == at and last_m >= 0
     invariant every i in 0..at {
       if nested[i] is some(ellipse) {
@@ -69,6 +100,7 @@ pub fn nest(shape: Shape, reaches: [Reach?]) -> List<Ellipse?> {
     if reach is some(reach_m) {
       last_m = max(reach_m, last_m + 1)
       nested.push(shape.scaled(last_m))
+      spec last_at = at
     } else {
       nested.push(none)
     }
