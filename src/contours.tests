@@ -76,3 +76,33 @@ test "any pits give contours that nest on the map" (drawn: Samples, thicknesses:
     expect is_inside_on_map(contours[i - 1], contours[i], fitted.bearing)
   }
 }
+
+// The proof of nesting leaves room for each center to be a millimeter out.
+test "a center is within 0.75 mm of its place on the axis, at every bearing" {
+  far_vent = Position { easting_m: -20_000_000, northing_m: 20_000_000 }
+  from = each(vent, far_vent)
+  downwind_m: Meters = each(0, 0.99, 1_234.567, 19_800_099)
+  ellipse = Ellipse { center_downwind_m: downwind_m, semi_major_m: 20_000_100, semi_minor_m: 1 }
+  for axis in 0..3_600 {
+    center = center_of(ellipse, from, axis)
+    east = F64(center.easting_m - Meters(from.easting_m))
+    north = F64(center.northing_m - Meters(from.northing_m))
+    (sin, cos) = ((F64(axis) / 10.0).to_radians().sin(), (F64(axis) / 10.0).to_radians().cos())
+    expect (east * sin + north * cos - F64(downwind_m)).hypot(east * cos - north * sin) < 0.000_75
+  }
+}
+
+// This shape has the least room, which is under 3 mm.
+test "the narrowest ellipses, a meter apart, don't touch on the map at any bearing" {
+  nested = ellipses.nest(ellipses.Shape { offset: 990, width: 20 }, [1, 2])
+  for axis in 0..3_600 {
+    drawn = nested.map(ellipse => Contour {
+      thickness_mm: 1,
+      kind: :interpolated,
+      ellipse,
+      center: ellipse.map(known => center_of(known, vent, axis)),
+    })
+
+    expect is_inside_on_map(drawn[0], drawn[1], axis)
+  }
+}

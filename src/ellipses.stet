@@ -9,11 +9,11 @@ pub type Meters = Decimal(3)
 // Its major axis lies along the dispersal axis, and its center is downwind of the vent.
 pub data Ellipse { center_downwind_m: Meters, semi_major_m: Meters, semi_minor_m: Meters }
 
-// An ellipse's other two lengths, in thousandths of its semi-major axis. The offset is less than
-// that axis, so the vent is inside, which is what makes the scaled copies nest.
+// An ellipse's other two lengths, in thousandths of its semi-major axis. Their ranges keep the vent
+// well inside, which is what makes the scaled copies nest with room to spare.
 pub data Shape { offset: Offset, width: Width }
-pub type Offset = Int where 0 <= it < 1_000
-pub type Width = Int where 1 <= it <= 1_000
+pub type Offset = Int where 0 <= it <= 990
+pub type Width = Int where 20 <= it <= 1_000
 
 // A semi-major axis, in whole meters.
 pub type Reach = Int where 0 <= it <= max_distance_m
@@ -26,12 +26,20 @@ spec fn side(ellipse: Ellipse, along: Int, across: Int, per: Int) -> Int {
   from_center * from_center * b * b + across * across * a * a - a * a * b * b * per * per
 }
 
-// Every point on or in `inner` is strictly inside `outer`.
+// Every point on or in `inner` is strictly inside `outer`, even if it's first moved by up to 2 mm
+// along the axis and 2 mm across it. Rounding two centers on the map moves one by under 1.5 mm
+// from the other.
 pub spec fn lies_inside(inner: Ellipse, outer: Ellipse) -> Bool {
   opaque
-  every along: Int, across: Int, per: Int {
-    if per > 0 and side(inner, along, across, per) <= 0 { side(outer, along, across, per) < 0 }
+  every along: Int, across: Int, per: Int, further: Int, aside: Int {
+    if per > 0 and is_nudge(further, aside, per) and side(inner, along, across, per) <= 0 {
+      side(outer, along + further, across + aside, per) < 0
+    }
   }
+}
+
+spec fn is_nudge(further: Int, aside: Int, per: Int) -> Bool {
+  -2 * per <= further <= 2 * per and -2 * per <= aside <= 2 * per
 }
 
 pub spec fn has_shape(ellipse: Ellipse, shape: Shape) -> Bool {
