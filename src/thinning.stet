@@ -8,6 +8,7 @@
 import math { pi, tau }
 import extra/dual { Dual, Elementary }
 import ./bearing { Bearing }
+import ./direction { Candidate }
 import ./ellipses { Reach, Shape }
 import ./least_squares { Estimate }
 import ./measures { Contours, Position, Thickness, max_distance_m }
@@ -87,27 +88,34 @@ const min_noise = 0.2
 pub fn fit(vent: Position, samples: [Sample]) -> Thinning {
   require not samples.is_empty() and samples.all(sample => sample.thickness_mm > 0)
 
+  claim any direction.choose(found, _, side, _) returned at {
+    side == pits_side(vent, samples) and at < found.size and result.bearing == found[at].bearing
+  }
+
   scale_m = typical_distance_m(vent, samples)
   points = samples.map(sample => Point(vent, scale_m, sample))
   minima = search(points)
-  closest = minima.min_by(minimum => minimum.sum_of_squares) else panic("there are several starts")
+  closest_at =
+    minima.find_min_by(minimum => minimum.sum_of_squares) else panic("there are several starts")
+  closest = minima[closest_at]
   deviation = noise(squared_error(closest, points), points.size)
 
-  // Pits in a fan on one side of the vent fit a wind either way about equally well. People dig
-  // where the ash fell, so the pits' side settles it.
-  var reported = closest
-  if pits_side(vent, samples) is some(side) and not points_toward(closest, side) {
-    candidates = minima + [search_toward(side, closest, points)]
-    on_side = candidates.filter(minimum => points_toward(minimum, side))
-    if on_side.min_by(minimum => squared_error(minimum, points)) is some(other)
-        and squared_error(other, points) <= squared_error(closest, points) + deviation * deviation {
-      reported = other
-    }
+  side = pits_side(vent, samples)
+  var found = copy minima
+  if side is some(toward) and not bearing.is_within_right_angle(bearing_of(closest), toward) {
+    found.push(search_toward(toward, closest, points))
   }
+
+  candidates = found.map(minimum => Candidate {
+    bearing: bearing_of(minimum),
+    squared_error: squared_error(minimum, points),
+  })
+
+  reported = found[direction.choose(candidates, closest_at, side, deviation)]
 
   model = Model.from_unknowns(reported.unknowns)
   Thinning {
-    bearing: bearing.from_radians(model.angle),
+    bearing: bearing_of(reported),
     bearing_error: bearing_error(reported, closest, minima, deviation),
     shape: Shape { offset: thousandths(model.offset), width: thousandths(model.width) },
     misfit: (squared_error(reported, points) / F64(points.size)).sqrt(),
@@ -156,8 +164,8 @@ fn pits_side(vent: Position, samples: [Sample]) -> Bearing? {
   bearing.from_radians(F64(east_m).atan2(F64(north_m)))
 }
 
-fn points_toward(minimum: Minimum, side: Bearing) -> Bool {
-  bearing.is_within_right_angle(bearing.from_radians(minimum.unknowns[bearing_unknown]), side)
+fn bearing_of(minimum: Minimum) -> Bearing {
+  bearing.from_radians(minimum.unknowns[bearing_unknown])
 }
 
 // Estimates the standard deviation of a pit's logarithm of thickness.
