@@ -26,6 +26,9 @@ pub fn is_within_right_angle(a: Bearing, b: Bearing) -> Bool {
   wrap(a - b + full_turn / 4) <= full_turn / 2
 }
 
+// Returns how far apart two bearings are, the short way around.
+pub fn tenths_between(a: Bearing, b: Bearing) -> Int { min(wrap(a - b), wrap(b - a)) }
+
 // Returns an angle in tenths of a degree.
 pub fn tenths(radians: F64) -> Int {
   (radians / tau * F64(full_turn)).round().to_int() else panic("a fit's angles are finite")

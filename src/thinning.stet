@@ -88,8 +88,11 @@ const min_noise = 0.2
 pub fn fit(vent: Position, samples: [Sample]) -> Thinning {
   require not samples.is_empty() and samples.all(sample => sample.thickness_mm > 0)
 
-  claim any direction.choose(found, _, side, _) returned at {
-    side == pits_side(vent, samples) and at < found.size and result.bearing == found[at].bearing
+  claim any direction.choose(found, closest, side, scatter) returned at {
+    side == pits_side(vent, samples)
+      and at < found.size
+      and result.bearing == found[at].bearing
+      and direction.reaches_rivals(result.bearing_error, found, closest, at, scatter)
   }
 
   scale_m = typical_distance_m(vent, samples)
@@ -111,12 +114,14 @@ pub fn fit(vent: Position, samples: [Sample]) -> Thinning {
     squared_error: squared_error(minimum, points),
   })
 
-  reported = found[direction.choose(candidates, closest_at, side, deviation)]
+  chosen = direction.choose(candidates, closest_at, side, deviation)
+  spread = direction.spread(candidates, closest_at, chosen, deviation)
+  reported = found[chosen]
 
   model = Model.from_unknowns(reported.unknowns)
   Thinning {
     bearing: bearing_of(reported),
-    bearing_error: bearing_error(reported, closest, minima, deviation),
+    bearing_error: max(bearing_error(reported, closest, minima, deviation), spread),
     shape: Shape { offset: thousandths(model.offset), width: thousandths(model.width) },
     misfit: (squared_error(reported, points) / F64(points.size)).sqrt(),
     log_vent_thickness: model.log_vent_thickness,
