@@ -137,9 +137,7 @@ test "pits in a fan downwind never give an axis that points away from them" (
 ) {
   samples = any_truth(tenths, seed).dig_sector(0.0, F64(degrees), count, 0.03, seed)
   found = fit(vent, samples)
-  east_m = samples.sum(sample => F64(sample.position.easting_m - vent.easting_m))
-  north_m = samples.sum(sample => F64(sample.position.northing_m - vent.northing_m))
-  side = bearing.from_radians(east_m.atan2(north_m))
+  side = mean_direction(samples)
 
   // A few pits that are nearly in a line may have no fit on their side, or fit a crosswind best.
   // Then the error has to say so.
@@ -157,6 +155,112 @@ test "pits that are clear give the true direction, though most are upwind" (
   downwind = truth.dig_sector(0.0, 60.0, 10, 0.1, seed).sorted_by(sample => sample.thickness_mm)
   found = fit(vent, upwind + downwind[..2])
   expect tenths_apart(found.bearing, tenths) < min(900, 4 * found.bearing_error)
+}
+
+// A slow model of the choice's inputs. It starts from 48 bearings and shapes, none of them `fit`'s,
+// and returns each minimum's bearing, with how much its squared error exceeds the closest fit's, in
+// squares of one pit's scatter.
+fn rivals(samples: [Sample]) -> List<(Bearing, F64)> {
+  points = samples.map(sample => Point(vent, typical_distance_m(vent, samples), sample))
+  mean = points.sum(point => point.log_thickness) / F64(points.size)
+  var minima = List<Minimum>()
+  for hour in 0..12 {
+    for (offset, width) in [(-1.0, 0.5), (-1.0, -1.0), (1.0, -1.0), (1.0, 0.5)] {
+      start = [tau * F64(hour) / 12.0, mean + 2.0, 0.7, 0.0, offset, width]
+      minima.push(least_squares.minimize(start, unknowns => residuals(unknowns, points)))
+    }
+  }
+
+  closest = minima.min_by(minimum => minimum.sum_of_squares) else panic("there are 48")
+  least = squared_error(closest, points)
+  variance = max(least / F64(max(samples.size - 6, 1)), 0.04)
+  minima.map(
+    minimum => (
+      bearing.from_radians(minimum.unknowns[0]),
+      (squared_error(minimum, points) - least) / variance,
+    )
+  )
+}
+
+fn mean_direction(samples: [Sample]) -> Bearing {
+  east_m = samples.sum(sample => F64(sample.position.easting_m - vent.easting_m))
+  north_m = samples.sum(sample => F64(sample.position.northing_m - vent.northing_m))
+  bearing.from_radians(east_m.atan2(north_m))
+}
+
+// Where a survey is dug, in degrees off the axis.
+table Sector | from: F64 | to: F64 {
+  narrow_fan | 0.0       | 15.0
+  fan        | 0.0       | 45.0
+  downwind   | 0.0       | 90.0
+  all_around | 0.0       | 180.0
+  upwind     | 120.0     | 180.0
+}
+
+type SurveySize = Int where 6 <= it <= 25
+type NoisePercent = Int where 20 <= it <= 100
+
+test "with noisy pits, a close call says that it's unsure, and a clear one is followed" (
+  tenths: Bearing,
+  sector: Sector,
+  count: SurveySize,
+  percent: NoisePercent,
+  seed: u32,
+) {
+  set_time_limit(120s)
+  samples =
+    any_truth(tenths, seed).dig_sector(sector.from, sector.to, count, F64(percent) / 100.0, seed)
+  (found, others) = (fit(vent, samples), rivals(samples))
+  if others.any(((toward, excess)) => tenths_apart(toward, found.bearing) > 900 and excess <= 1.0) {
+    expect found.bearing_error >= 800
+  }
+
+  // Some fit that's near the reported direction is within two scatters of the closest.
+  expect others.any(
+    ((toward, excess)) => tenths_apart(toward, found.bearing) <= 900 and excess <= 4.0
+  )
+}
+
+// The seeds are fixed, since the search does miss a few such fits, as the next test shows.
+test "with noisy pits, the axis is on their side whenever a fit there is about as good" {
+  (sector, noise) = (each(Sector.all), each(0.3, 0.6))
+  for seed in 0..12 {
+    samples = any_truth(seed * 300, seed).dig_sector(sector.from, sector.to, 6 + seed, noise, seed)
+    side = mean_direction(samples)
+    is_possible =
+      rivals(samples).any(((toward, excess)) => tenths_apart(toward, side) <= 900 and excess <= 1.0)
+    expect (tenths_apart(fit(vent, samples).bearing, side) <= 900) == is_possible
+  }
+}
+
+test "where the search misses a fit on the pits' side, the error still reaches it" {
+  samples = any_truth(243, 427).dig_sector(0.0, 45.0, 13, 0.6, 427)
+  expect rivals(samples).any(((toward, excess)) => toward == 229 and excess <= 1.0)
+
+  found = fit(vent, samples)
+  expect tenths_apart(found.bearing, 229) <= found.bearing_error
+}
+
+fn noisy_and_mostly_upwind(tenths: Bearing, seed: Int) -> List<Sample> {
+  truth = any_truth(tenths, seed)
+  downwind = truth.dig_sector(0.0, 60.0, 12, 0.6, seed).sorted_by(sample => sample.thickness_mm)
+  truth.dig_sector(120.0, 180.0, 24, 0.6, seed) + downwind[..6]
+}
+
+test "noisy pits that are mostly upwind give the true direction, unless the other fits too" (
+  tenths: Bearing,
+  seed: u32,
+) {
+  samples = noisy_and_mostly_upwind(tenths, seed)
+  found = fit(vent, samples)
+  expect tenths_apart(found.bearing, tenths) < 900
+    or rivals(samples)
+      .any(((toward, excess)) => tenths_apart(toward, tenths) >= 900 and excess <= 1.0)
+}
+
+test "noise can leave such pits unclear, and then their side wins, with a wide error" {
+  found = fit(vent, noisy_and_mostly_upwind(0, 3_721_311_392))
+  expect found.bearing == 1_823 and found.bearing_error == 1_781
 }
 
 // A grid of pits around the vent, in a deposit that's long from north to south. The larger `lean`
