@@ -15,6 +15,15 @@ import ./deposits
 import ./fit_cache
 import ./fits
 import ./pits
+import ./survey
+
+// Only these write to the database, so a pit can't change except under its deposit's lock.
+claim never uses Db.write except [
+  survey.update,
+  deposits.add_deposit,
+  accounts.add_account,
+  accounts.replace_token,
+]
 
 fn add_routes(edit router: http.Router<Text>) {
   accounts.add_routes(edit router)

@@ -9,7 +9,7 @@ import server/verbs { Verbs }
 import ./access { Pits, Volcanologist }
 import ./deposits
 import ./measures { Position, Thickness }
-import ./survey { Pit }
+import ./survey { Pit, Survey }
 
 pub fn add_routes(edit router: http.Router<Text>) {
   router.query("GET /deposits/:deposit_id/pits", list_pits)
@@ -50,16 +50,16 @@ fn list_pits(caller: SignedIn<Text>, edit tx: Tx, deposit_id: Int) -> PitList {
 
 fn add_pit(caller: Volcanologist, edit tx: Tx, deposit_id: Int, pit: Pit) -> Created<SavedPit> {
   id = db_group.next_id(edit tx, "pit (id)")
-  survey.update(edit tx, caller, deposit_id, locked => locked.add(id, pit))
+  survey.update(edit tx, caller, deposit_id, id, (locked, own) => locked.add(own, pit))
   Created(SavedPit(id, pit))
 }
 
 fn correct_pit(caller: Volcanologist, edit tx: Tx, deposit_id: Int, id: Int, pit: Pit) -> SavedPit {
-  survey.update(edit tx, caller, deposit_id, locked => locked.correct(id, pit))
+  survey.update(edit tx, caller, deposit_id, id, (locked, own) => locked.correct(own, pit))
   SavedPit(id, pit)
 }
 
 // This is the correction for a pit that was recorded in the wrong deposit.
 fn remove_pit(caller: Volcanologist, edit tx: Tx, deposit_id: Int, id: Int) {
-  survey.update(edit tx, caller, deposit_id, locked => locked.remove(id))
+  survey.update(edit tx, caller, deposit_id, id, Survey.remove)
 }

@@ -25,18 +25,45 @@ fn Survey.tables(edit self, edit tables: db_group.Tables) {
 
 fn Survey.is_valid(self) -> Bool { @pits.size <= max_pits }
 
-// Locks a deposit with its pits until the transaction ends, and saves what `change` does to them.
+// Locks a deposit with its pits until the transaction ends, and saves what `change` does to the one
+// pit whose id it's given.
 pub fn update(
   edit tx: Tx,
   _: Volcanologist,
   deposit_id: Int,
-  change: pure fn(edit Survey) fails error.Error,
+  pit_id: Int,
+  change: pure fn(edit Survey, Int) fails error.Error,
 ) {
   key = db_group.key(["{deposit_id}"])
   _ = db_group.update(edit tx, key, Survey {}, Survey.tables, Survey.is_valid, survey => {
     if survey.deposit is none { fail error.not_found() }
-    change(edit survey)
+    keep_rules(edit survey, pit_id, change)
   })
+}
+
+spec fn Survey.has_distinct_labels(self) -> Bool {
+  every id, pit in @pits {
+    every other_id, other in @pits { id == other_id or pit.label != other.label }
+  }
+}
+
+// These are proved for each change that the program passes, so they cover routes that are added.
+fn keep_rules(
+  edit survey: Survey,
+  pit_id: Int,
+  change: pure fn(edit Survey, Int) fails error.Error,
+) {
+  // Work on one pit never loses, adds or changes another, and never changes the deposit.
+  claim every other: Int {
+    other == pit_id or survey.pits.get(other) == (old survey).pits.get(other)
+  }
+
+  claim survey.deposit == (old survey).deposit
+
+  claim if (old survey).has_distinct_labels() { survey.has_distinct_labels() }
+  claim if (old survey).pits.size <= 5_000 { survey.pits.size <= 5_000 }
+
+  change(edit survey, pit_id)
 }
 
 // Refusing a label that's in use keeps a pit that's sent twice from being counted twice.
