@@ -10,8 +10,10 @@ import server/scenarios {
 }
 import server/slots
 import server/test_db
+import ./contours
 import ./fit_cache
-import ./measures { Position }
+import ./measures { Millimeters, Position, Thickness }
+import ./thinning { Sample }
 
 with scenarios
 
@@ -225,6 +227,39 @@ test "a retry doesn't record a pit twice, even if a reply is lost" {
     _ = simulate(only: [:lost_reply], () => client.post("{deposit}/pits", pit))
     expect client.post("{deposit}/pits", pit).status() == 201
     expect admin().get("{deposit}/pits").int_at("items.size") == 1
+  })
+}
+
+test "a pit that was acknowledged is kept once, whatever fails" {
+  with_server(() => {
+    (deposit, pit) = (add_deposit("Unit A"), pit_json("P1", 0, 0, "5"))
+    earlier = admin().post("{deposit}/pits", pit_json("P0", 9, 9, "7"))
+    reply = simulate(() => admin().post("{deposit}/pits", pit))
+
+    // With no idempotency key, it's the label that keeps a retry from counting twice.
+    retry = admin().post("{deposit}/pits", pit)
+    expect retry.status() == 409 or (retry.status() == 201 and reply.end is not :status(201))
+    listed = admin().get("{deposit}/pits")
+    expect listed.int_at("items.size") == 2 and listed.json_at("items.0") == earlier.body
+    expect listed.text_at("items.1.label") == "P1"
+  })
+}
+
+test "changes to different pits that are sent at once all take effect" {
+  with_server(() => {
+    deposit = add_deposit("Unit A")
+    ids = dig(deposit, to: 2)
+    (corrected, removed, added) = simulate(
+      only: [],
+      () => tasks.all(
+        () => admin().put("{deposit}/pits/{ids[0]}", pit_json("P0", 1, 1, "7")),
+        () => admin().delete("{deposit}/pits/{ids[1]}"),
+        () => admin().post("{deposit}/pits", pit_json("P2", 2, 2, "8")),
+      ),
+    )
+
+    expect removed.status() == 204
+    expect admin().get("{deposit}/pits").json_at("items") == "[{corrected.body},{added.body}]"
   })
 }
 
@@ -554,6 +589,123 @@ test "readers who race a correction get the old fit or the new, and never a mix"
     expect admin().get(fits).body == replies[0].body and count_fits(since) <= 2
   })
 }
+
+// ## A plain model of two deposits
+
+type Unit = first | second
+type Place = Int where 0 <= it < 8   // in `westward_pits`
+type Depth = Int where 0 <= it <= 2  // in tens of millimeters
+
+type Action =
+  | record(Unit, Place, Depth)
+  | relabel(Unit, Place)
+  | remove(Unit, Place)
+  | ask(Unit)
+  | restart
+
+type Actions = List<Action> where it.size <= 12
+
+data ModelPit { id: Int, place: Place, label: Text, thickness_mm: Thickness }
+
+// `fitted` has the samples behind the last fit that the server gave, and its `fitted_at`.
+data ModelDeposit { path: Text, pits: List<ModelPit> = [], fitted: (List<Sample>, Text)? = none }
+
+fn ModelPit.body(self) -> Text {
+  pit_json(@label, westward_pits[@place].0, westward_pits[@place].1, "{@thickness_mm}", origin)
+}
+
+fn ModelPit.sample(self) -> Sample {
+  (easting_m, northing_m, _) = westward_pits[@place]
+  Sample { position: Position { easting_m, northing_m }, thickness_mm: @thickness_mm }
+}
+
+fn listing(listed: [ModelPit]) -> Text {
+  "[{listed.map(pit => "\{\"id\":{pit.id},{pit.body()[1..]}").join(",")}]"
+}
+
+// Corrects the pit at this place, or adds one.
+fn ModelDeposit.record(edit self, place: Place, thickness_mm: Thickness) {
+  if edit @pits.first_where(pit => pit.place == place) is some(pit) {
+    pit.thickness_mm = thickness_mm
+    expect admin().put("{@path}/pits/{pit.id}", pit.body()).status() == 200
+  } else {
+    pit = ModelPit { id: 0, place, label: "P{place}", thickness_mm }
+    @pits.push(ModelPit { ..pit, id: admin().post("{@path}/pits", pit.body()).int_at("id") })
+  }
+}
+
+fn ModelDeposit.ask(edit self) {
+  expect admin().get("{@path}/pits").json_at("items") == listing(@pits)
+
+  since = checkpoint()
+  reply = admin().get("{@path}/fits")
+  contributing = @pits.filter(pit => pit.thickness_mm != 0)
+  if contributing.size < 6 {
+    expect reply.int_at("more_pits_needed") == 6 - contributing.size and count_fits(since) == 0
+    return
+  }
+
+  samples = contributing.map(pit => pit.sample())
+  fresh = thinning.fit(origin, samples)
+  expect reply.json_at("contributing_pits") == listing(contributing)
+  expect reply.int_at("axis.bearing_tenths") == fresh.bearing
+  expect reply.json_at("contours") == json.encode(contours.draw(fresh, origin, samples, [100, 10]))
+  if @fitted is some((earlier, fitted_at)) and earlier == samples {
+    expect count_fits(since) == 0 and reply.text_at("fitted_at") == fitted_at
+  } else {
+    expect count_fits(since) == 1
+  }
+
+  @fitted = (samples, reply.text_at("fitted_at"))
+}
+
+test "the server agrees with the model on its pits, its fits and when it refits" (
+  actions: Actions,
+) {
+  set_time_limit(120s)
+  with_server(() => {
+    // Both start with the same pits, and just enough of them.
+    var model = Unit.all.map(unit => ModelDeposit {
+      path: "/deposits/{post_deposit(admin(), unit.name, vent: origin).int_at("id")}",
+    })
+
+    for edit deposit in model {
+      for place in 0..6 {
+        deposit.record(place, if place < 4 { 100 } else { 10 })
+      }
+
+      deposit.ask()
+    }
+
+    for action in actions {
+      match action {
+        :record(unit, place, depth) => model[Int(unit)].record(place, Millimeters(10 * depth))
+        :relabel(unit, place) => {
+          edit deposit = model[Int(unit)]
+          edit pit = deposit.pits.first_where(pit => pit.place == place) else continue
+          pit.label += "'"
+          deposit.record(place, pit.thickness_mm)
+        }
+        :remove(unit, place) => {
+          edit deposit = model[Int(unit)]
+          at = deposit.pits.find_where(pit => pit.place == place) else continue
+          expect admin().delete("{deposit.path}/pits/{deposit.pits[at].id}").status() == 204
+          deposit.pits.remove(at)
+        }
+        :ask(unit) => model[Int(unit)].ask()
+        :restart => {
+          kill()
+          start([])
+          for edit deposit in model { deposit.fitted = none }
+        }
+      }
+    }
+
+    for edit deposit in model { deposit.ask() }
+  })
+}
+
+// ## Waiting, and roles
 
 // A fit takes no simulated time, so a task beside the server stands in for a slow one. It holds the
 // first deposit's turn from the start.
