@@ -31,6 +31,12 @@ fn show_fits(
 
   claim if succeeds { report.make returned result }
 
+  // The cache is told a time before the pits were loaded.
+  claim before pits.load { Clock.now called }
+  claim before fit_cache.get(_, _, at) {
+    Clock.now.calls.size > 0 and Clock.now.calls[0].result == at
+  }
+
   asked_at = Clock.now()
 
   // The snapshot ends before the fit begins, so a slow fit doesn't hold a database connection.

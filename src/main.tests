@@ -566,6 +566,19 @@ test "a changed pit refits its own deposit, and no other" {
   })
 }
 
+test "a superseded fit isn't kept, so undoing a correction refits" {
+  with_server(() => {
+    deposit = add_deposit("Unit A")
+    (pit, since) = ("{deposit}/pits/{dig(deposit)[2]}", checkpoint())
+    for thickness in ["100", "300", "100"] {
+      expect admin().put(pit, pit_json("P2", -600, 500, thickness)).status() == 200
+      expect admin().get("{deposit}/fits").status() == 200
+    }
+
+    expect count_fits(since) == 3
+  })
+}
+
 test "readers who race a correction get the old fit or the new, and never a mix" {
   with_server(() => {
     deposit = add_deposit("Unit A")
