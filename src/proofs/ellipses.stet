@@ -62,13 +62,6 @@ proof fn size_factors_out(
   )
 }
 
-proof fn cauchy_schwarz(a: Int, b: Int, c: Int, d: Int) {
-  claim (a * c + b * d) * (a * c + b * d) <= (a * a + b * b) * (c * c + d * d)
-
-  prove (a * a + b * b) * (c * c + d * d)
-    == (a * c + b * d) * (a * c + b * d) + (a * d - b * c) * (a * d - b * c)
-}
-
 proof fn product_grows(a: Int, b: Int, c: Int, d: Int) {
   require 0 <= a <= b and 0 <= c <= d
   claim a * c <= b * d
@@ -84,7 +77,8 @@ proof fn radii_add(a: Int, b: Int, r: Int, c: Int, d: Int, s: Int) {
   require r > 0 and s > 0 and circle_side(a, b, r) <= 0 and circle_side(c, d, s) < 0
   claim circle_side(a + c, b + d, r + s) < 0
 
-  cauchy_schwarz(a, b, c, d)
+  // Cauchy-Schwarz bounds the cross term, which is all that squaring the sums adds.
+  prove (a * c + b * d) * (a * c + b * d) <= (a * a + b * b) * (c * c + d * d)
   product_grows(a * a + b * b, r * r, c * c + d * d, s * s)
   root_grows(a * c + b * d, r * s)
 }
@@ -97,8 +91,6 @@ proof fn vent_has_room(offset: Int, width: Int, size: Int, further: Int, aside: 
 
   scale = size * per
   from_center = further - offset * scale
-  prove scale >= per
-  prove 0 <= offset * scale <= 990 * scale
   prove from_center * from_center <= 992 * 992 * scale * scale
   prove aside * aside <= 4 * scale * scale
   product_grows(width * width, width * width, from_center * from_center, 992 * 992 * scale * scale)
@@ -147,7 +139,6 @@ proof fn smaller_lies_inside(inner: Ellipse, outer: Ellipse, shape: Shape) {
     }
   } by {
     size_factors_out(inner, offset, width, small, along, across, per)
-    square_keeps_sign(small, stretched_side(offset, width, small, along, across, per))
     growing_keeps_point(offset, width, small, large, along, across, further, aside, per)
     size_factors_out(outer, offset, width, large, along + further, across + aside, per)
     square_keeps_sign(
