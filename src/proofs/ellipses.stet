@@ -79,6 +79,7 @@ proof fn radii_add(a: Int, b: Int, r: Int, c: Int, d: Int, s: Int) {
 
   // Cauchy-Schwarz bounds the cross term, which is all that squaring the sums adds.
   prove (a * c + b * d) * (a * c + b * d) <= (a * a + b * b) * (c * c + d * d)
+
   product_grows(a * a + b * b, r * r, c * c + d * d, s * s)
   root_grows(a * c + b * d, r * s)
 }
