@@ -59,7 +59,8 @@ pub port Kept {
   keep(take fit: Fit, asked_at: Moment)
 }
 
-// A deposit usually has one fit here. It has more if its readers overlapped with a change.
+// A deposit's fits are in the order that they were worked out. It has its last two, and more only
+// if its readers overlapped with its changes.
 pub locked type KeptFits { by_deposit: Map<Int, List<Fit>> = Map() }
 
 pub fn KeptFits.new() -> KeptFits { KeptFits {} }
@@ -74,14 +75,20 @@ pub KeptFits is Kept {
     copy fits.first_where(fit => fit.inputs == inputs)
   }
 
-  // A fit that had ended by `asked_at` came from earlier pits, so this one replaces it. One that
-  // has ended since may come from later pits, if this reader was slow, so it stays for now.
+  // A fit that had ended by `asked_at` came from earlier pits. The last of those stays, for a
+  // reader who loaded them and is still on the way. One that has ended since may come from later
+  // pits, if it's this reader who was slow, so that stays too.
   fn keep(edit self, take fit: Fit, asked_at: Moment) {
     spec id = (old fit).inputs.deposit_id
-    claim identical(
-      @fits_of(id),
-      (old self).fits_of(id).filter(other => other.fitted_at >= asked_at) + [old fit],
-    )
+    spec earlier = (old self).fits_of(id)
+    claim any dropped in 0..=earlier.size {
+      identical(@fits_of(id), earlier[dropped..] + [old fit])
+        and (dropped == 0 or dropped < earlier.size)
+        and every other in earlier[..dropped] { other.fitted_at < asked_at }
+    }
+
+    // Superseded fits don't pile up.
+    claim if every other in earlier { other.fitted_at < asked_at } { @fits_of(id).size <= 2 }
 
     // Work on one deposit never costs another its fit.
     claim every other: Int {
@@ -89,7 +96,8 @@ pub KeptFits is Kept {
     }
 
     edit fits = @by_deposit.get_or_insert(fit.inputs.deposit_id, [])
-    fits.retain(other => other.fitted_at >= asked_at)
+    superseded = fits.find_where(other => other.fitted_at >= asked_at) else fits.size
+    fits.remove_range(0, max(superseded - 1, 0))
     fits.push(fit)
   }
 }

@@ -13,22 +13,29 @@ fn KeptFits.fit(edit self, inputs: Inputs, asked: Int, ended: Int) {
   @keep(Fit { inputs, thinning: found, fitted_at: at(ended) }, at(asked))
 }
 
-test "a new fit replaces its own deposit's last, and no other's" {
+test "a deposit keeps its last two fits, and leaves another's alone" {
   var kept = KeptFits()
   kept.fit(inputs_of(1, 5), asked: 0, ended: 1)
   kept.fit(inputs_of(2, 5), asked: 2, ended: 3)
   kept.fit(inputs_of(2, 6), asked: 4, ended: 5)
+
+  // A reader who loaded the old pits may only get here now.
+  expect kept.find(inputs_of(2, 5))?.fitted_at == at(3)
+
+  kept.fit(inputs_of(2, 7), asked: 6, ended: 7)
   expect kept.find(inputs_of(1, 5))?.fitted_at == at(1)
   expect kept.find(inputs_of(2, 5)) is none
   expect kept.find(inputs_of(2, 6))?.fitted_at == at(5)
+  expect kept.find(inputs_of(2, 7))?.fitted_at == at(7)
 }
 
-test "a slow reader of the old pits doesn't push out the fit of the new ones" {
+test "slow readers of old pits don't push out the fit of the new ones" {
   var kept = KeptFits()
   kept.fit(inputs_of(1, 6), asked: 1, ended: 2)
   kept.fit(inputs_of(1, 5), asked: 0, ended: 3)
+  kept.fit(inputs_of(1, 4), asked: 0, ended: 4)
   expect kept.find(inputs_of(1, 6))?.fitted_at == at(2)
 
-  kept.fit(inputs_of(1, 7), asked: 4, ended: 5)
-  expect kept.by_deposit[1].size == 1
+  kept.fit(inputs_of(1, 7), asked: 5, ended: 6)
+  expect kept.by_deposit[1].size == 2
 }

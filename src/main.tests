@@ -566,16 +566,14 @@ test "a changed pit refits its own deposit, and no other" {
   })
 }
 
-test "a superseded fit isn't kept, so undoing a correction refits" {
+test "undoing one correction brings its fit back, but older fits aren't kept" {
   with_server(() => {
     deposit = add_deposit("Unit A")
     (pit, since) = ("{deposit}/pits/{dig(deposit)[2]}", checkpoint())
-    for thickness in ["100", "300", "100"] {
+    for (thickness, fit_count) in [("100", 1), ("300", 2), ("100", 2), ("500", 3), ("100", 4)] {
       expect admin().put(pit, pit_json("P2", -600, 500, thickness)).status() == 200
-      expect admin().get("{deposit}/fits").status() == 200
+      expect admin().get("{deposit}/fits").status() == 200 and count_fits(since) == fit_count
     }
-
-    expect count_fits(since) == 3
   })
 }
 
@@ -620,8 +618,8 @@ type Actions = List<Action> where it.size <= 12
 
 data ModelPit { id: Int, place: Place, label: Text, thickness_mm: Thickness }
 
-// `fitted` has the samples behind the last fit that the server gave, and its `fitted_at`.
-data ModelDeposit { path: Text, pits: List<ModelPit> = [], fitted: (List<Sample>, Text)? = none }
+// `fitted` has the samples behind each fit since the server started, and its `fitted_at`.
+data ModelDeposit { path: Text, pits: List<ModelPit> = [], fitted: List<(List<Sample>, Text)> = [] }
 
 fn ModelPit.body(self) -> Text {
   pit_json(@label, westward_pits[@place].0, westward_pits[@place].1, "{@thickness_mm}", origin)
@@ -663,13 +661,13 @@ fn ModelDeposit.ask(edit self) {
   expect reply.json_at("contributing_pits") == listing(contributing)
   expect reply.int_at("axis.bearing_tenths") == fresh.bearing
   expect reply.json_at("contours") == json.encode(contours.draw(fresh, origin, samples, [100, 10]))
-  if @fitted is some((earlier, fitted_at)) and earlier == samples {
+  if @fitted.last_items(2).first_where(((earlier, _)) => earlier == samples)
+      is some((_, fitted_at)) {
     expect count_fits(since) == 0 and reply.text_at("fitted_at") == fitted_at
   } else {
     expect count_fits(since) == 1
+    @fitted.push((samples, reply.text_at("fitted_at")))
   }
-
-  @fitted = (samples, reply.text_at("fitted_at"))
 }
 
 test "the server agrees with the model on its pits, its fits and when it refits" (
@@ -709,7 +707,7 @@ test "the server agrees with the model on its pits, its fits and when it refits"
         :restart => {
           kill()
           start([])
-          for edit deposit in model { deposit.fitted = none }
+          for edit deposit in model { deposit.fitted.clear() }
         }
       }
     }
