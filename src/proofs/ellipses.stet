@@ -92,9 +92,13 @@ proof fn vent_has_room(offset: Int, width: Int, size: Int, further: Int, aside: 
 
   scale = size * per
   from_center = further - offset * scale
+
+  // The offset's range leaves the moved vent 8 thousandths short of the ellipse's end.
   prove from_center * from_center <= 992 * 992 * scale * scale
   prove aside * aside <= 4 * scale * scale
   product_grows(width * width, width * width, from_center * from_center, 992 * 992 * scale * scale)
+
+  // Even at the least width, which is 20, the ellipse is wide enough there.
   product_grows(400, width * width, scale * scale, scale * scale)
 }
 
