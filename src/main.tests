@@ -424,6 +424,18 @@ test "so does the same fan with other thicknesses" {
   })
 }
 
+test "pits along one line from the vent get the axis on their side, with a wide error" {
+  // The thickness halves with each kilometer east, so it's 10 mm at 7 km.
+  measured: List<Measured> = List.filled_by(6, i => (1_000 * (i + 1), 0, "{640 >> i}"))
+  with_server(() => {
+    fits = admin().get("{add_survey(measured)}/fits")
+    expect fits.int_at("axis.bearing_tenths") == 900
+    expect fits.int_at("axis.bearing_error_tenths") >= 1_700
+    expect has_length(fits, "center_downwind_m", 2_318.0)
+    expect has_length(fits, "semi_major_m", 7_000.0 - 2_318.0)
+  })
+}
+
 test "pits of zero don't move the pits' side" {
   with_server(() => {
     deposit = add_survey(eastern_fan)
