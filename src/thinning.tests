@@ -16,12 +16,19 @@ fn sample_at(east_m: F64, north_m: F64, thickness_mm: F64) -> Sample {
 data Truth { degrees: F64, offset: F64 = 0.7, width: F64 = 0.5, exponent: F64 = 1.0 }
 
 // Walks around known isopachs, so it shares no formula with the model's search for a pit's isopach.
-// Each thickness is off by a factor of up to e to the power of `noise`.
-fn Truth.dig(self, count: Int, noise: F64, seed: Int = 1) -> List<Sample> {
+// Each thickness is off by a factor of up to e to the power of `noise`. The pits lie on the `arc`
+// of each isopach, in radians from its downwind end.
+fn Truth.dig(
+  self,
+  count: Int,
+  noise: F64,
+  seed: Int = 1,
+  arc: (F64, F64) = (0.0, tau),
+) -> List<Sample> {
   var rng = random.new(seed), samples = List<Sample>()
   (sin, cos) = (@degrees.to_radians().sin(), @degrees.to_radians().cos())
   for _ in 0..count {
-    (semi_major_m, turn) = (500.0 + 12_000.0 * rng.float(), tau * rng.float())
+    (semi_major_m, turn) = (500.0 + 12_000.0 * rng.float(), arc.0 + (arc.1 - arc.0) * rng.float())
     along = semi_major_m * (@offset + turn.cos())
     across = semi_major_m * @width * turn.sin()
     fall = (semi_major_m / 4_000.0).pow(@exponent) + noise * (2.0 * rng.float() - 1.0)
@@ -110,21 +117,6 @@ fn any_truth(tenths: Bearing, seed: Int) -> Truth {
   }
 }
 
-// Searches from many shapes, where `fit` tries just one.
-fn has_fit_toward(side: Bearing, samples: [Sample]) -> Bool {
-  scale_m = typical_distance_m(vent, samples)
-  points = samples.map(sample => Point(vent, scale_m, sample))
-  for offset in [-1.0, 0.0, 1.0] {
-    for width in [-1.5, -0.5, 0.5] {
-      start = [bearing.to_radians(side), F64(2_000).ln(), 1.0, 0.0, offset, width]
-      found = least_squares.minimize(start, unknowns => residuals(unknowns, points))
-      if tenths_apart(bearing.from_radians(found.unknowns[0]), side) <= 900 { return true }
-    }
-  }
-
-  false
-}
-
 type FanSize = Int where 6 <= it <= 15
 type FanDegrees = Int where 10 <= it <= 70
 
@@ -137,11 +129,27 @@ test "pits in a fan downwind never give an axis that points away from them" (
 ) {
   samples = any_truth(tenths, seed).dig_sector(0.0, F64(degrees), count, 0.03, seed)
   found = fit(vent, samples)
-  side = mean_direction(samples)
+  expect tenths_apart(found.bearing, mean_direction(samples)) <= 900
 
-  // A few pits that are nearly in a line may have no fit on their side, or fit a crosswind best.
-  // Then the error has to say so.
-  expect tenths_apart(found.bearing, side) <= 900 or not has_fit_toward(side, samples)
+  // A few pits that are nearly in a line may fit a crosswind best. Then the error has to say so.
+  expect tenths_apart(found.bearing, tenths) < 900 or found.bearing_error >= 800
+}
+
+// In degrees around an isopach, from its downwind end. With no wander, the road is straight.
+type RoadTurn = Int where -90 <= it <= 90
+type RoadWander = Int where 0 <= it <= 5
+
+test "pits along a road downwind never give an axis that points away from them" (
+  tenths: Bearing,
+  turn: RoadTurn,
+  wander: RoadWander,
+  count: FanSize,
+  seed: u32,
+) {
+  arc = (F64(turn).to_radians(), F64(turn + wander).to_radians())
+  samples = any_truth(tenths, seed).dig(count, 0.03, seed, arc)
+  found = fit(vent, samples)
+  expect tenths_apart(found.bearing, mean_direction(samples)) <= 900
   expect tenths_apart(found.bearing, tenths) < 900 or found.bearing_error >= 800
 }
 
