@@ -431,8 +431,8 @@ test "pits along one line from the vent get the axis on their side, with a wide 
     fits = admin().get("{add_survey(measured)}/fits")
     expect fits.int_at("axis.bearing_tenths") == 900
     expect fits.int_at("axis.bearing_error_tenths") >= 1_700
-    expect has_length(fits, "center_downwind_m", 2_318.0)
-    expect has_length(fits, "semi_major_m", 7_000.0 - 2_318.0)
+    expect fits.json_at("contours.1.ellipse.center_downwind_m").to_float() is some(center_m)
+      and has_length(fits, "semi_major_m", 7_000.0 - center_m)
   })
 }
 

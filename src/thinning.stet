@@ -72,6 +72,7 @@ fn Thinning.extent(self, thickness: Thickness) -> Extent {
 const unknown_count = 6
 const bearing_unknown = 0
 const offset_unknown = 4
+type Unknowns = [F64; unknown_count]
 type Slope = Dual<F64, unknown_count>
 type Minimum = Estimate<unknown_count>
 
@@ -106,14 +107,18 @@ pub fn fit(vent: Position, samples: [Sample]) -> Thinning {
   side = pits_side(vent, samples)
   var found = copy minima
   if side is some(toward) and not bearing.is_within_right_angle(bearing_of(closest), toward) {
-    found.push(search_toward(toward, closest, points))
+    // In a narrow fan, every one of `search`'s starts can end up pointing away from the pits.
+    start = turned(closest, toward)
+    found.push(descend(start, points))
+
+    // Pits in a line fit any bearing alike, so the priors alone may keep every minimum off their
+    // side. The fit that points straight at them is then as good as any.
+    if direction.choose(candidates_of(found, points), closest_at, side, deviation) == closest_at {
+      found.push(descend_at_bearing(start, points))
+    }
   }
 
-  candidates = found.map(minimum => Candidate {
-    bearing: bearing_of(minimum),
-    squared_error: squared_error(minimum, points),
-  })
-
+  candidates = candidates_of(found, points)
   chosen = direction.choose(candidates, closest_at, side, deviation)
   spread = direction.spread(candidates, closest_at, chosen, deviation)
   reported = found[chosen]
@@ -134,19 +139,37 @@ pub fn fit(vent: Position, samples: [Sample]) -> Thinning {
 fn search(points: [Point]) -> List<Minimum> {
   mean = points.sum(point => point.log_thickness) / F64(points.size)
   List.filled_by(start_count, i => {
-    start = [tau * F64(i) / F64(start_count), mean + 1.0, 0.0, 0.0, 0.0, 0.0]
-    least_squares.minimize(start, unknowns => residuals(unknowns, points))
+    descend([tau * F64(i) / F64(start_count), mean + 1.0, 0.0, 0.0, 0.0, 0.0], points)
   })
 }
 
-// In a narrow fan, every one of `search`'s starts can end up pointing away from the pits. This
-// starts again from such a minimum, turned to their side. It's also nearly centered on the vent,
+// Returns a start that's a minimum turned to the pits' side. It's also nearly centered on the vent,
 // where a turn changes it least, or the search would sometimes swing straight back.
-fn search_toward(side: Bearing, away: Minimum, points: [Point]) -> Minimum {
+fn turned(away: Minimum, side: Bearing) -> Unknowns {
   var start = copy away.unknowns
   start[bearing_unknown] = bearing.to_radians(side)
   start[offset_unknown] = -1.0  // About an eighth of the semi-major axis.
+  start
+}
+
+fn descend(start: Unknowns, points: [Point]) -> Minimum {
   least_squares.minimize(start, unknowns => residuals(unknowns, points))
+}
+
+// This keeps the start's bearing. The pits don't settle it, so its error is half a turn.
+fn descend_at_bearing(start: Unknowns, points: [Point]) -> Minimum {
+  least_squares.minimize(start, unknowns => {
+    var held = copy unknowns
+    held[bearing_unknown] = Slope(start[bearing_unknown])
+    residuals(held, points)
+  })
+}
+
+fn candidates_of(found: [Minimum], points: [Point]) -> List<Candidate> {
+  found.map(minimum => Candidate {
+    bearing: bearing_of(minimum),
+    squared_error: squared_error(minimum, points),
+  })
 }
 
 // The bearing and the vent thickness have no moderate value, so they get no prior.

@@ -166,20 +166,25 @@ test "pits that are clear give the true direction, though most are upwind" (
 }
 
 // A slow model of the choice's inputs. It starts from 48 bearings and shapes, none of them `fit`'s,
-// and returns each minimum's bearing, with how much its squared error exceeds the closest fit's, in
-// squares of one pit's scatter.
+// and also tries each shape with its bearing tied to the pits' side. It returns each fit's bearing,
+// with how much its squared error exceeds the closest fit's, in squares of one pit's scatter.
 fn rivals(samples: [Sample]) -> List<(Bearing, F64)> {
   points = samples.map(sample => Point(vent, typical_distance_m(vent, samples), sample))
   mean = points.sum(point => point.log_thickness) / F64(points.size)
+  side = bearing.to_radians(mean_direction(samples))
   var minima = List<Minimum>()
-  for hour in 0..12 {
-    for (offset, width) in [(-1.0, 0.5), (-1.0, -1.0), (1.0, -1.0), (1.0, 0.5)] {
+  for (offset, width) in [(-1.0, 0.5), (-1.0, -1.0), (1.0, -1.0), (1.0, 0.5)] {
+    for hour in 0..12 {
       start = [tau * F64(hour) / 12.0, mean + 2.0, 0.7, 0.0, offset, width]
       minima.push(least_squares.minimize(start, unknowns => residuals(unknowns, points)))
     }
+
+    minima.push(least_squares.minimize([side, mean + 2.0, 0.7, 0.0, offset, width], unknowns => {
+      residuals(unknowns, points) + [(unknowns[0] - side) * 1e4]
+    }))
   }
 
-  closest = minima.min_by(minimum => minimum.sum_of_squares) else panic("there are 48")
+  closest = minima.min_by(minimum => minimum.sum_of_squares) else panic("there are several")
   least = squared_error(closest, points)
   variance = max(least / F64(max(samples.size - 6, 1)), 0.04)
   minima.map(
@@ -229,7 +234,7 @@ test "with noisy pits, a close call says that it's unsure, and a clear one is fo
   )
 }
 
-// The seeds are fixed, since the search does miss a few such fits, as the next test shows.
+// The seeds are fixed, since any search can miss a fit.
 test "with noisy pits, the axis is on their side whenever a fit there is about as good" {
   (sector, noise) = (each(Sector.all), each(0.3, 0.6))
   for seed in 0..12 {
@@ -241,12 +246,12 @@ test "with noisy pits, the axis is on their side whenever a fit there is about a
   }
 }
 
-test "where the search misses a fit on the pits' side, the error still reaches it" {
+test "where the search misses a minimum on the pits' side, the axis is still on that side" {
   samples = any_truth(243, 427).dig_sector(0.0, 45.0, 13, 0.6, 427)
   expect rivals(samples).any(((toward, excess)) => toward == 229 and excess <= 1.0)
 
   found = fit(vent, samples)
-  expect tenths_apart(found.bearing, 229) <= found.bearing_error
+  expect tenths_apart(found.bearing, 229) <= min(found.bearing_error, 50)
 }
 
 fn noisy_and_mostly_upwind(tenths: Bearing, seed: Int) -> List<Sample> {
@@ -357,9 +362,10 @@ test "it's found even where the upwind fit, just turned around, would swing back
   expect tenths_apart(found.bearing, 0) <= 50 and found.bearing_error >= 1_700
 }
 
-test "pits with no fit on their side get the closest, with a wide error" {
-  found = fit(vent, any_truth(0, 13_172_739).dig_sector(0.0, 10.0, 6, 0.03, 13_172_739))
-  expect found.bearing == 1_774 and found.bearing_error == 1_350
+test "pits with no minimum on their side get the fit that points at them, with a wide error" {
+  samples = any_truth(0, 13_172_739).dig_sector(0.0, 10.0, 6, 0.03, 13_172_739)
+  found = fit(vent, samples)
+  expect found.bearing == mean_direction(samples) and found.bearing_error == 1_800
 }
 
 test "a deposit that doesn't thin has no room on Earth for a thin isopach" {
