@@ -368,6 +368,26 @@ test "pits with no minimum on their side get the fit that points at them, with a
   expect found.bearing == mean_direction(samples) and found.bearing_error == 1_800
 }
 
+// These are within 3% of a deposit that was blown to 675, and is 20 times as long as it's wide.
+test "a narrow plume's axis is found, though it lies between two of the evenly spaced starts" {
+  samples = [
+    sample_at(-944.0, -365.0, 34.34),
+    sample_at(711.0, 605.0, 81.38),
+    sample_at(3_200.0, 1_471.0, 782.29),
+    sample_at(3_812.0, 1_580.0, 1_034.93),
+    sample_at(33_701.0, 14_782.0, 9.79),
+    sample_at(-620.0, -265.0, 106.22),
+    sample_at(7_434.0, 3_145.0, 509.32),
+    sample_at(37_802.0, 14_752.0, 6.58),
+    sample_at(-403.0, -588.0, 3.67),
+    sample_at(18_576.0, 6_975.0, 40.17),
+    sample_at(2_903.0, 1_279.0, 1_082.04),
+    sample_at(12_314.0, 5_171.0, 255.13),
+  ]
+  found = fit(vent, samples)
+  expect tenths_apart(found.bearing, 675) <= 5 and found.misfit < 0.03
+}
+
 test "a deposit that doesn't thin has no room on Earth for a thin isopach" {
   flat = Truth { degrees: 0.0 }.dig(30, 0.0).map(sample => Sample { ..sample, thickness_mm: 50 })
   expect fit(vent, flat).extent(0.01) is :too_wide
