@@ -55,6 +55,17 @@ test "exact pits give back the deposit, whichever way the wind blew" {
   expect found.extent(2_200) is :too_thick
 }
 
+// The true deposit's squared error is under 0.02, and the priors are worth under 0.2. The seeds are
+// fixed, since any search can miss a fit.
+test "no fit is clearly worse than the deposit that its pits came from, whatever its shape" {
+  (offset, width) = (each(0.2, 0.6, 0.9, 0.97), each(0.03, 0.06, 0.12, 0.3, 0.9))
+  for seed in 0..100 {
+    truth = Truth { ..any_truth(seed * 36, seed), offset, width }
+    samples = truth.dig(6 + seed % 10, 0.03, seed)
+    expect fit(vent, samples).misfit.powi(2) * F64(samples.size) < 0.25
+  }
+}
+
 test "with noisy pits, the bearing's error says how far off it usually is" {
   var within_one = 0
   for seed in 0..40 {
