@@ -98,13 +98,13 @@ pub fn fit(vent: Position, samples: [Sample]) -> Thinning {
 
   scale_m = typical_distance_m(vent, samples)
   points = samples.map(sample => Point(vent, scale_m, sample))
-  minima = search(points)
+  side = pits_side(vent, samples)
+  minima = search(points, side)
   closest_at =
     minima.find_min_by(minimum => minimum.sum_of_squares) else panic("there are several starts")
   closest = minima[closest_at]
   deviation = noise(squared_error(closest, points), points.size)
 
-  side = pits_side(vent, samples)
   var found = copy minima
   if side is some(toward) and not bearing.is_within_right_angle(bearing_of(closest), toward) {
     // In a narrow fan, every one of `search`'s starts can end up pointing away from the pits.
@@ -136,11 +136,20 @@ pub fn fit(vent: Position, samples: [Sample]) -> Thinning {
   }
 }
 
-fn search(points: [Point]) -> List<Minimum> {
+fn search(points: [Point], side: Bearing?) -> List<Minimum> {
   mean = points.sum(point => point.log_thickness) / F64(points.size)
-  List.filled_by(start_count, i => {
+  var minima = List.filled_by(start_count, i => {
     descend([tau * F64(i) / F64(start_count), mean + 1.0, 0.0, 0.0, 0.0, 0.0], points)
   })
+
+  // A narrow plume can only be reached from close to its axis, and its pits lie along that. The
+  // bearing is held until the rest has settled, or the first steps would swing it away.
+  if side is some(toward) {
+    narrow = [bearing.to_radians(toward), mean + 1.0, 0.0, 0.0, 0.0, -1.5]  // A width of 0.07.
+    minima.push(descend(descend_at_bearing(narrow, points).unknowns, points))
+  }
+
+  minima
 }
 
 // Returns a start that's a minimum turned to the pits' side. It's also nearly centered on the vent,
