@@ -46,3 +46,5 @@
   next request works out the same fit again, with a new `fitted_at`.
 - A request for a deposit that's being fitted waits for that fit. After 20 s it gets 503, and can be
   sent again.
+- Fits of different deposits share the processors. A request whose fit isn't done within a minute
+  gets 503 or 504, and can be sent again.

@@ -9,7 +9,11 @@ import ./pits
 import ./report { Report }
 
 pub fn add_routes(edit router: http.Router<Text>) {
-  router.read("GET /deposits/:deposit_id/fits", show_fits)
+  // A large fit takes a second of CPU time. With a time limit of its own, the route isn't held to a
+  // request's usual 250 ms when the server is busy.
+  router.with(http.Options { time_limit: 1m }, group => {
+    group.read("GET /deposits/:deposit_id/fits", show_fits)
+  })
 }
 
 // With none, the deposit's own contours are drawn.

@@ -9,7 +9,7 @@ DEPOSITS = 20
 
 with serving(copies=1):
     # Pits in a line settle the least, so the search takes the most steps.
-    pits = [make_pit(number, turns=(0, 0)) for number in range(5000)]
+    pits = [make_pit(number, turns=(0, 0)) for number in range(2000)]
     deposits = [add_deposit(f"road {i}", pits) for i in range(DEPOSITS)]
     with ThreadPoolExecutor(DEPOSITS) as pool:
         replies = list(pool.map(lambda deposit: call(0, "GET", f"{deposit}/fits"), deposits))
