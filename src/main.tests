@@ -613,6 +613,32 @@ test "readers who race a correction get the old fit or the new, and never a mix"
   })
 }
 
+test "a fit that came back with an undo outlasts a slow reader of the pits before it" {
+  with_server(() => {
+    deposit = add_deposit("Unit A")
+    (pit, fits) = ("{deposit}/pits/{dig(deposit)[2]}", "{deposit}/fits")
+    for thickness in ["100", "300"] {
+      expect admin().put(pit, pit_json("P2", -600, 500, thickness)).status() == 200
+      expect admin().get(fits).status() == 200
+    }
+
+    expect admin().put(pit, pit_json("P2", -600, 500, "500")).status() == 200
+    wait(1m)
+    (_, undone) = simulate(
+      only: [],
+      () => tasks.all(
+        () => admin().get(fits),
+        () => {
+          expect admin().put(pit, pit_json("P2", -600, 500, "100")).status() == 200
+          admin().get(fits)
+        },
+      ),
+    )
+
+    expect admin().get(fits).text_at("fitted_at") == undone.text_at("fitted_at")
+  })
+}
+
 // ## A plain model of two deposits
 
 type Unit = first | second
