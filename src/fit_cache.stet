@@ -30,11 +30,11 @@ pub fn get(request: http.Request, inputs: Inputs, asked_at: Moment) -> Fit {
 fn reuse_or_fit(request: http.Request, inputs: Inputs, asked_at: Moment) -> Fit {
   claim if succeeds { result.inputs == inputs }
 
-  // It's only worked out if it isn't kept already, and then it's kept.
+  // It's only worked out if it isn't kept already.
   claim before http.Request.compute { last Kept.find(inputs) returned none }
-  claim if succeeds {
-    Kept.find(inputs) returned some(result) or Kept.keep(result, asked_at) called
-  }
+
+  // Whichever fit a reader is given is kept as the deposit's latest, however it was come by.
+  claim if succeeds { Kept.keep(result, asked_at) called }
 
   if Kept.find(inputs) is some(kept) { return kept }
 
