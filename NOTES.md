@@ -41,7 +41,7 @@
   same one, the thinner is made a meter larger.
 - A change that can't alter a fit keeps it, with its `fitted_at`. That's a new label, or any work on
   a pit that stays at zero. Undoing a correction may bring the earlier fit back.
-- Each copy keeps the last two fits of every deposit that it's asked for, with the pits behind them.
+- Each copy keeps the last two fits that it gave out for every deposit, with the pits behind them.
   That takes about 50 bytes of memory for each pit, and no deposit is evicted. After a restart, the
   next request works out the same fit again, with a new `fitted_at`.
 - A request for a deposit that's being fitted waits for that fit. After 20 s it gets 503, and can be

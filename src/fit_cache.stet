@@ -34,15 +34,20 @@ fn reuse_or_fit(request: http.Request, inputs: Inputs, asked_at: Moment) -> Fit 
   claim before http.Request.compute { last Kept.find(inputs) returned none }
 
   // Whichever fit a reader is given is kept as the deposit's latest, however it was come by.
-  claim if succeeds { Kept.keep(result, asked_at) called }
+  claim if succeeds { Kept.keep(result, asked_at, _) called }
+  claim before Kept.keep(_, _, now) { last Clock.now returned now }
 
-  if Kept.find(inputs) is some(kept) { return kept }
+  fit = Kept.find(inputs) else work_out(request, inputs)
+  Kept.keep(fit, asked_at, Clock.now())
+  fit
+}
+
+fn work_out(request: http.Request, inputs: Inputs) -> Fit {
+  claim if succeeds { result.inputs == inputs }
 
   found = request.compute(() => thinning.fit(inputs.vent, inputs.samples))
   Log.line("fitted deposit {inputs.deposit_id} to {inputs.samples.size} pits")
-  fit = Fit { inputs, thinning: found, fitted_at: Clock.now() }
-  Kept.keep(fit, asked_at)
-  fit
+  Fit { inputs, thinning: found, fitted_at: Clock.now() }
 }
 
 // A deposit's readers take turns, so that those who ask at once share one fit.
@@ -56,48 +61,53 @@ pub port Kept {
   find(inputs: Inputs) readonly -> Fit?
     claim if result is some(fit) { fit.inputs == inputs }
 
-  keep(take fit: Fit, asked_at: Moment)
+  keep(take fit: Fit, asked_at: Moment, now: Moment)
 }
 
-// A deposit's fits are in the order that they were worked out. It has its last two, and more only
-// if its readers overlapped with its changes.
-pub locked type KeptFits { by_deposit: Map<Int, List<Fit>> = Map() }
+// `given_at` is when a reader last got the fit.
+data Entry { fit: Fit, given_at: Moment }
+
+// A deposit's fits are in the order that they were last given out. It has its last two, and more
+// only if its readers overlapped with its changes.
+pub locked type KeptFits { by_deposit: Map<Int, List<Entry>> = Map() }
 
 pub fn KeptFits.new() -> KeptFits { KeptFits {} }
 
-spec fn KeptFits.fits_of(self, deposit_id: Int) -> [Fit] { @by_deposit.get(deposit_id) else [] }
+spec fn KeptFits.entries(self, deposit_id: Int) -> [Entry] { @by_deposit.get(deposit_id) else [] }
 
 pub KeptFits is Kept {
   fn find(self, inputs: Inputs) -> Fit? {
-    claim (result is not none) == any fit in @fits_of(inputs.deposit_id) { fit.inputs == inputs }
+    claim (result is not none)
+      == any entry in @entries(inputs.deposit_id) { entry.fit.inputs == inputs }
 
-    fits = try @by_deposit.get(inputs.deposit_id)
-    copy fits.first_where(fit => fit.inputs == inputs)
+    entries = try @by_deposit.get(inputs.deposit_id)
+    copy (try entries.first_where(entry => entry.fit.inputs == inputs)).fit
   }
 
-  // A fit that had ended by `asked_at` came from earlier pits. The last of those stays, for a
-  // reader who loaded them and is still on the way. One that has ended since may come from later
-  // pits, if it's this reader who was slow, so that stays too.
-  fn keep(edit self, take fit: Fit, asked_at: Moment) {
+  // A fit that nobody has been given since `asked_at` came from earlier pits. The last of those
+  // stays, for a reader who loaded them and is still on the way. One that has been given out since
+  // may come from later pits, if it's this reader who was slow, so that stays too.
+  fn keep(edit self, take fit: Fit, asked_at: Moment, now: Moment) {
     spec id = (old fit).inputs.deposit_id
-    spec earlier = (old self).fits_of(id)
-    claim any dropped in 0..=earlier.size {
-      identical(@fits_of(id), earlier[dropped..] + [old fit])
-        and (dropped == 0 or dropped < earlier.size)
-        and every other in earlier[..dropped] { other.fitted_at < asked_at }
+    spec others = (old self).entries(id).filter(entry => entry.fit.inputs != (old fit).inputs)
+    claim any dropped in 0..=others.size {
+      identical(@entries(id), others[dropped..] + [Entry { fit: old fit, given_at: now }])
+        and (dropped == 0 or dropped < others.size)
+        and every other in others[..dropped] { other.given_at < asked_at }
     }
 
     // Superseded fits don't pile up.
-    claim if every other in earlier { other.fitted_at < asked_at } { @fits_of(id).size <= 2 }
+    claim if every other in others { other.given_at < asked_at } { @entries(id).size <= 2 }
 
     // Work on one deposit never costs another its fit.
     claim every other: Int {
-      other == id or identical(@fits_of(other), (old self).fits_of(other))
+      other == id or identical(@entries(other), (old self).entries(other))
     }
 
-    edit fits = @by_deposit.get_or_insert(fit.inputs.deposit_id, [])
-    superseded = fits.find_where(other => other.fitted_at >= asked_at) else fits.size
-    fits.remove_range(0, max(superseded - 1, 0))
-    fits.push(fit)
+    edit entries = @by_deposit.get_or_insert(fit.inputs.deposit_id, [])
+    entries.retain(entry => entry.fit.inputs != fit.inputs)
+    superseded = entries.find_where(other => other.given_at >= asked_at) else entries.size
+    entries.remove_range(0, max(superseded - 1, 0))
+    entries.push(Entry { fit, given_at: now })
   }
 }

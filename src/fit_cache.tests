@@ -10,7 +10,8 @@ fn at(seconds: Int) -> Moment { Moment.from_seconds(seconds) }
 
 fn KeptFits.fit(edit self, inputs: Inputs, asked: Int, ended: Int) {
   found = thinning.fit(inputs.vent, inputs.samples)
-  @keep(Fit { inputs, thinning: found, fitted_at: at(ended) }, at(asked))
+  fit = @find(inputs) else Fit { inputs, thinning: found, fitted_at: at(ended) }
+  @keep(fit, at(asked), at(ended))
 }
 
 test "a deposit keeps its last two fits, and leaves another's alone" {
@@ -38,4 +39,17 @@ test "slow readers of old pits don't push out the fit of the new ones" {
 
   kept.fit(inputs_of(1, 7), asked: 5, ended: 6)
   expect kept.by_deposit[1].size == 2
+}
+
+test "a fit that came back with an undo is kept as a new one would be" {
+  var kept = KeptFits()
+  kept.fit(inputs_of(1, 5), asked: 0, ended: 1)
+  kept.fit(inputs_of(1, 6), asked: 2, ended: 3)
+  kept.fit(inputs_of(1, 5), asked: 5, ended: 6)
+  expect kept.by_deposit[1].size == 2
+
+  // These readers loaded other pits before the undo.
+  kept.fit(inputs_of(1, 7), asked: 4, ended: 7)
+  kept.fit(inputs_of(1, 8), asked: 4, ended: 8)
+  expect kept.find(inputs_of(1, 5))?.fitted_at == at(1)
 }

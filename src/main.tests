@@ -582,7 +582,14 @@ test "undoing one correction brings its fit back, but older fits aren't kept" {
   with_server(() => {
     deposit = add_deposit("Unit A")
     (pit, since) = ("{deposit}/pits/{dig(deposit)[2]}", checkpoint())
-    for (thickness, fit_count) in [("100", 1), ("300", 2), ("100", 2), ("500", 3), ("100", 4)] {
+    for (thickness, fit_count) in [
+      ("100", 1),
+      ("300", 2),
+      ("100", 2),
+      ("500", 3),
+      ("100", 3),
+      ("300", 4),
+    ] {
       expect admin().put(pit, pit_json("P2", -600, 500, thickness)).status() == 200
       expect admin().get("{deposit}/fits").status() == 200 and count_fits(since) == fit_count
     }
@@ -656,7 +663,8 @@ type Actions = List<Action> where it.size <= 12
 
 data ModelPit { id: Int, place: Place, label: Text, thickness_mm: Thickness }
 
-// `fitted` has the samples behind each fit since the server started, and its `fitted_at`.
+// `fitted` has the samples behind each fit since the server started, and its `fitted_at`, in the
+// order that they were last asked for.
 data ModelDeposit { path: Text, pits: List<ModelPit> = [], fitted: List<(List<Sample>, Text)> = [] }
 
 fn ModelPit.body(self) -> Text {
@@ -704,8 +712,10 @@ fn ModelDeposit.ask(edit self) {
     expect count_fits(since) == 0 and reply.text_at("fitted_at") == fitted_at
   } else {
     expect count_fits(since) == 1
-    @fitted.push((samples, reply.text_at("fitted_at")))
   }
+
+  @fitted.retain(((earlier, _)) => earlier != samples)
+  @fitted.push((samples, reply.text_at("fitted_at")))
 }
 
 test "the server agrees with the model on its pits, its fits and when it refits" (
