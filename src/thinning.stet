@@ -89,12 +89,11 @@ const min_noise = 0.2
 pub fn fit(vent: Position, samples: [Sample]) -> Thinning {
   require not samples.is_empty() and samples.all(sample => sample.thickness_mm > 0)
 
-  claim any direction.choose(found, closest, side, scatter) returned at {
-    side == pits_side(vent, samples)
-      and at < found.size
-      and result.bearing == found[at].bearing
-      and direction.reaches_rivals(result.bearing_error, found, closest, at, scatter)
-  }
+  claim last direction.choose(found, closest, side, scatter) returned at
+    and side == pits_side(vent, samples)
+    and at < found.size
+    and result.bearing == found[at].bearing
+    and direction.reaches_rivals(result.bearing_error, found, closest, at, scatter)
 
   scale_m = typical_distance_m(vent, samples)
   points = samples.map(sample => Point(vent, scale_m, sample))
