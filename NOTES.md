@@ -5,6 +5,16 @@
   Here it doesn't. Only the pits' errors, as in `misfit`, decide which fit on the pits' side is
   closest and whether it's about as good. The fit that it's compared with, which is reported
   otherwise, is the search's own best, and that does count the pull.
+- **Should pits along one road get an axis along the road?** They fit any bearing alike. Here the
+  closest fit stays if it's within 90 degrees of their side, so a road that runs east can get an
+  axis of nearly north, with an error of 1800. The alternative is to report the fit that points
+  straight at the pits whenever it's about as good, which would also move some fans' axes.
+- **Should the bearing's error be more cautious?** Here it's about one standard error. With pits
+  about 25% off, 15 of 7,000 made-up surveys were out by over four of those and over 5 degrees, and
+  two that were dug only upwind were reversed with an error of 2 degrees or less. The alternative
+  is a wider error for everyone, such as by taking the scatter to be at least 30%.
+- **Should the admin's account be refused a stored token?** Here `POST /accounts/1/token` gives it
+  one, as README.md describes. Refusing would leave no way to end one that's already been given out.
 
 ## Rules that must always hold
 1. The axis bearing is in tenths of a degree, from 0 up to but not including 3600.
@@ -25,6 +35,7 @@
 - A deposit requires 6 pits above zero, unless its creator asks for more. It can't require fewer.
 - A pit of zero is kept and listed, but shapes neither the fit nor the pits' side.
 - Contours that are out of order or repeated are refused, and not sorted.
+- Nothing lists, renames or deletes accounts. To shut someone out, give their account a new token.
 - Everyone with a token reads every deposit, and any volcanologist records or corrects any
   deposit's pits.
 - The pits' side and a fit's bearing are each rounded to a tenth of a degree before they're
