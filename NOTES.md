@@ -1,27 +1,16 @@
 # Notes
 
 ## Open questions about the spec
-- **Does a fit's "sum of squared errors" count the search's slight pull toward a moderate shape?**
-  Here it doesn't. Only the pits' errors, as in `misfit`, decide which fit on the pits' side is
-  closest and whether it's about as good. The fit that it's compared with, which is reported
-  otherwise, is the search's own best, and that does count the pull.
-- **Should pits along one road get an axis along the road?** They fit any bearing alike. Here the
-  closest fit stays if it's within 90 degrees of their side, so a road that runs east can get an
-  axis of nearly north, with an error of 1800. The alternative is to report the fit that points
-  straight at the pits whenever it's about as good, which would also move some fans' axes.
-- **Should the bearing's error be more cautious?** Here it's about one standard error. With pits
-  about 25% off, 15 of 7,000 made-up surveys were out by over four of those and over 5 degrees, and
-  two that were dug only upwind were reversed with an error of 2 degrees or less. The alternative
-  is a wider error for everyone, such as by taking the scatter to be at least 30%.
-- **Should the admin's account be refused a stored token?** Here `POST /accounts/1/token` gives it
-  one, as README.md describes. Refusing would leave no way to end one that's already been given out.
+- **Is a pit of zero judged by its `fitted_mm` as it's shown?** Here it is, as a score is. So where
+  the fit has 14.004 mm and the thinnest contributing pit has 14 mm, it isn't suspect. The
+  alternative is to compare before rounding, which the reply couldn't explain.
 
 ## Rules that must always hold
 1. The axis bearing is in tenths of a degree, from 0 up to but not including 3600.
 2. Contours are listed from thickest to thinnest, and no thickness comes twice.
 3. Each contour's ellipse lies wholly inside the next thinner one's.
-4. A deposit is fitted only when it has its required number of pits above zero. Otherwise I'm told
-   exactly how many more it needs.
+4. A deposit is fitted only when it has its required number of pits above zero and in use. Otherwise
+   I'm told exactly how many more it needs.
 5. I never get a stale fit: it comes from the deposit's pits as they are now, and names the ones
    that contributed.
 6. A fit is reused until one of its own deposit's pits changes. Work on another deposit doesn't
@@ -30,6 +19,13 @@
 8. When two directions fit about equally well, the axis takes the one on the pits' side, and its
    error says that it's unsure.
 9. When the pits clearly favor one direction, I get it, wherever they lie.
+10. A pit that's aside has no effect on the fit, and bringing it back gives exactly the numbers that
+    I'd have had all along.
+11. The checks are never stale: a pit's `without` is exactly what I get by setting it aside.
+12. Asking for checks never changes a pit or costs any deposit its kept fit, and readers of a kept
+    fit don't wait for them.
+
+Rules 8 and 9 hold within the limits that README.md gives for the search and for noisy pits.
 
 ## Other rules
 - A deposit requires 6 pits above zero, unless its creator asks for more. It can't require fewer.
@@ -40,22 +36,31 @@
   deposit's pits.
 - The pits' side and a fit's bearing are each rounded to a tenth of a degree before they're
   compared. Exactly 90 degrees apart counts as on the pits' side.
+- The search has a slight pull toward a moderate shape, which counts in finding its closest fit. A
+  sum of squared errors leaves that out, both in choosing a fit on the pits' side and in a score.
 - A deposit's name is unique, and so is a pit's label within its deposit. Both are compared exactly,
   and a repeat gets 409. A name has up to 200 characters, and a label up to 100.
 - A deposit can't be edited or deleted. For a wrong vent, add another deposit.
-- A deposit has at most 5,000 pits, counting those of zero, and a list of contours at most 100.
+- A deposit has at most 5,000 pits, counting those of zero and those that are aside, and a list of
+  contours at most 100.
 - A coordinate is within 20,000 km of its grid's origin, and a thickness is at most 1 km. A number
   with too many places is refused, and not rounded.
 - Two pits may share a position, and each counts.
-- A correction replaces the whole pit. The last one wins, and earlier values aren't kept.
+- A correction replaces a pit's label, position and thickness. The last one wins, and earlier values
+  aren't kept. It can't set a pit aside or bring it back.
+- Any pit can be set aside, even one of zero or one that the deposit needs for a fit. Its reason is
+  kept as it's written, and is forgotten when it's brought back.
 - A semi-major axis is a whole number of meters, and at least 1. If two contours would round to the
   same one, the thinner is made a meter larger.
 - A change that can't alter a fit keeps it, with its `fitted_at`. That's a new label, or any work on
-  a pit that stays at zero. Undoing a correction may bring the earlier fit back.
+  a pit that stays at zero or stays aside. Undoing a change may bring the earlier fit back.
 - Each copy keeps the last two fits that it gave out for every deposit, with the pits behind them.
   That takes about 50 bytes of memory for each pit, and no deposit is evicted. After a restart, the
   next request works out the same fit again, with a new `fitted_at`.
-- A request for a deposit that's being fitted waits for that fit. After 20 s it gets 503, and can be
-  sent again.
-- Fits of different deposits share the processors. A request whose fit isn't done within a minute
-  gets 503 or 504, and can be sent again.
+- The checks' refits are kept by the same rules, but apart from the fits. That takes as much memory
+  again, and up to 60 KB more for a deposit. Checks use a fit that's kept, but never keep one, so
+  `fitted_at` may be later than `checked_at`.
+- A request for the fits of a deposit that's being fitted waits for that fit, and one for the checks
+  of a deposit that's being checked waits for those. After 20 s it gets 503, and can be sent again.
+- Fits and checks of different deposits share the processors. A request whose work isn't done within
+  a minute gets 503 or 504, and can be sent again.
