@@ -52,5 +52,7 @@ pub Migrations is db.Schema {
         create index pit_by_deposit on pit (deposit_id, id)
         """,
     ),
+    // It's null while the pit is in use.
+    db.step("add_pit_aside_reason", "alter table pit add column aside_reason text"),
   ]
 }

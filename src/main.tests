@@ -646,6 +646,103 @@ test "a fit that came back with an undo outlasts a slow reader of the pits befor
   })
 }
 
+// ## Setting pits aside
+
+// `pit` is its path.
+fn set_aside(pit: Str, reason: Str = "Position in doubt", client: TestClient = admin()) -> Reply {
+  client.put("{pit}/aside", json.object().text("reason", reason).finish())
+}
+
+test "a pit shows its latest reason just while it's aside, and keeps its place and label" {
+  with_server(() => {
+    deposit = add_deposit("Unit A")
+    (pits, pit) = ("{deposit}/pits", "{deposit}/pits/{dig(deposit, to: 2)[0]}")
+    before = admin().get(pits)
+    expect not before.contains("aside_reason")
+
+    expect set_aside(pit, "Eroded").text_at("aside_reason") == "Eroded"
+    aside = set_aside(pit, text_of(200))
+    expect aside.status() == 200 and aside.text_at("aside_reason") == text_of(200)
+    expect admin().post(pits, pit_json("P0", 0, 0, "1")).status() == 409
+
+    kill()
+    start([])
+    expect admin().get(pits).json_at("items") == "[{aside.body},{before.json_at("items.1")}]"
+    for _ in 0..2 {
+      back = admin().delete("{pit}/aside")
+      expect back.status() == 200 and back.body == before.json_at("items.0")
+    }
+
+    expect admin().get(pits).body == before.body
+  })
+}
+
+test "setting a pit aside and bringing it back are refused as a correction is" {
+  with_server(() => {
+    (unit_a, unit_b) = (add_deposit("Unit A"), add_deposit("Unit B"))
+    id = dig(unit_a, to: 1)[0]
+    (pit, bo) = ("{unit_a}/pits/{id}", add_account("bo", :researcher))
+    aside = set_aside(pit, client: add_account("ann", :volcanologist))
+
+    for reason in [text_of(0), text_of(201), "a\u{0}b"] {
+      expect set_aside(pit, reason).status() == 400
+    }
+
+    for body in ["\{}", `{"reason":null}`] {
+      expect admin().put("{pit}/aside", body).status() == 400
+    }
+
+    for (client, path, status) in [
+      (bo, pit, 403),
+      (anonymous(), pit, 401),
+      (admin(), "{unit_b}/pits/{id}", 404),
+      (admin(), "{unit_a}/pits/99", 404),
+      (admin(), "/deposits/99/pits/{id}", 404),
+    ] {
+      expect set_aside(path, "Eroded", client).status() == status
+      expect client.delete("{path}/aside").status() == status
+    }
+
+    // A correction can't say whether a pit is aside.
+    correction = "\{\"aside_reason\":null,{pit_json("P0", 0, 0, "1")[1..]}"
+    expect admin().put(pit, correction).status() == 400
+    expect bo.get("{unit_a}/pits").json_at("items") == "[{aside.body}]"
+  })
+}
+
+test "a late retry doesn't set a pit aside again, or bring it back again" {
+  with_server(() => {
+    deposit = add_deposit("Unit A")
+    (pits, pit) = ("{deposit}/pits", "{deposit}/pits/{dig(deposit, to: 1)[0]}")
+    (first, second) =
+      (admin().with_header("idempotency-key", "a"), admin().with_header("idempotency-key", "b"))
+    (aside, back) = (set_aside(pit, client: first), second.delete("{pit}/aside"))
+
+    expect set_aside(pit, client: first).body == aside.body
+    expect admin().get(pits).json_at("items.0") == back.body
+    expect set_aside(pit).status() == 200 and second.delete("{pit}/aside").body == back.body
+    expect admin().get(pits).json_at("items.0") == aside.body
+  })
+}
+
+test "a pit that's corrected and set aside at once gets both changes" {
+  with_server(() => {
+    deposit = add_deposit("Unit A")
+    pit = "{deposit}/pits/{dig(deposit, to: 1)[0]}"
+    _ = simulate(
+      only: [],
+      () => tasks.all(
+        () => set_aside(pit, "Eroded"),
+        () => admin().put(pit, pit_json("P0", 1, 1, "7")),
+      ),
+    )
+
+    listed = admin().get("{deposit}/pits")
+    expect listed.text_at("items.0.aside_reason") == "Eroded"
+    expect listed.json_at("items.0.thickness_mm") == "7.00"
+  })
+}
+
 // ## A plain model of two deposits
 
 type Unit = first | second
@@ -797,7 +894,9 @@ test "a reader waits 20 s for a deposit that's being fitted, and nobody else wai
 fn set_up_team(name: Str) -> Customer {
   (ann, bo) = (add_account(name, :volcanologist), add_account("{name}'s reader", :researcher))
   deposit = "/deposits/{post_deposit(ann, name).int_at("id")}"
-  _ = ann.put("{deposit}/pits/{dig(deposit)[0]}", pit_json(name, -1_600, 0, "90"))
+  pit = "{deposit}/pits/{dig(deposit)[0]}"
+  _ = ann.put(pit, pit_json(name, -1_600, 0, "90"))
+  _ = set_aside(pit, client: ann)
   _ = ann.get("{deposit}/fits")
   Customer {
     people: [ann, bo],

@@ -9,13 +9,15 @@ import server/verbs { Verbs }
 import ./access { Pits, Volcanologist }
 import ./deposits
 import ./measures { Position, Thickness }
-import ./survey { Pit, Survey }
+import ./survey { Pit, PitRow, Reason, Survey }
 
 pub fn add_routes(edit router: http.Router<Text>) {
   router.query("GET /deposits/:deposit_id/pits", list_pits)
   router.change("POST /deposits/:deposit_id/pits", add_pit)
   router.change("PUT /deposits/:deposit_id/pits/:id", correct_pit)
   router.change("DELETE /deposits/:deposit_id/pits/:id", remove_pit)
+  router.change("PUT /deposits/:deposit_id/pits/:id/aside", set_aside)
+  router.change("DELETE /deposits/:deposit_id/pits/:id/aside", bring_back)
 }
 
 pub data SavedPit is Json, Row {
@@ -23,14 +25,17 @@ pub data SavedPit is Json, Row {
   label: Text,
   position: Position,
   thickness_mm: Thickness,
+  aside_reason: Text?,
 }
 
-fn SavedPit.new(id: Int, pit: Pit) -> SavedPit {
+fn SavedPit.new(id: Int, row: PitRow?) -> SavedPit {
+  PitRow { pit, aside_reason } = row else panic("only a removal leaves no pit")
   SavedPit {
     id: Id<Pits>(id),
     label: pit.label,
     position: pit.position,
     thickness_mm: pit.thickness_mm,
+    aside_reason,
   }
 }
 
@@ -50,16 +55,40 @@ fn list_pits(caller: SignedIn<Text>, edit tx: Tx, deposit_id: Int) -> PitList {
 
 fn add_pit(caller: Volcanologist, edit tx: Tx, deposit_id: Int, pit: Pit) -> Created<SavedPit> {
   id = db_group.next_id(edit tx, "pit (id)")
-  survey.update(edit tx, caller, deposit_id, id, (locked, own) => locked.add(own, pit))
-  Created(SavedPit(id, pit))
+  row = survey.update(edit tx, caller, deposit_id, id, (locked, own) => locked.add(own, pit))
+  Created(SavedPit(id, row))
 }
 
 fn correct_pit(caller: Volcanologist, edit tx: Tx, deposit_id: Int, id: Int, pit: Pit) -> SavedPit {
-  survey.update(edit tx, caller, deposit_id, id, (locked, own) => locked.correct(own, pit))
-  SavedPit(id, pit)
+  row = survey.update(edit tx, caller, deposit_id, id, (locked, own) => locked.correct(own, pit))
+  SavedPit(id, row)
+}
+
+data Aside is Json { reason: Reason }
+
+fn set_aside(
+  caller: Volcanologist,
+  edit tx: Tx,
+  deposit_id: Int,
+  id: Int,
+  aside: Aside,
+) -> SavedPit {
+  row = survey.update(edit tx, caller, deposit_id, id, (locked, own) => {
+    locked.set_aside_reason(own, aside.reason)
+  })
+
+  SavedPit(id, row)
+}
+
+fn bring_back(caller: Volcanologist, edit tx: Tx, deposit_id: Int, id: Int) -> SavedPit {
+  row = survey.update(edit tx, caller, deposit_id, id, (locked, own) => {
+    locked.set_aside_reason(own, none)
+  })
+
+  SavedPit(id, row)
 }
 
 // This is the correction for a pit that was recorded in the wrong deposit.
 fn remove_pit(caller: Volcanologist, edit tx: Tx, deposit_id: Int, id: Int) {
-  survey.update(edit tx, caller, deposit_id, id, Survey.remove)
+  _ = survey.update(edit tx, caller, deposit_id, id, Survey.remove)
 }

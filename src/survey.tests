@@ -4,7 +4,11 @@ fn pit_labeled(label: Label) -> Pit {
 
 test "a full deposit refuses another pit" {
   var survey = Survey {}
-  for id in 1..max_pits { survey.pits[id] = pit_labeled("P{id}") }
+  for id in 1..max_pits {
+    survey.pits[id] = PitRow { pit: pit_labeled("P{id}"), aside_reason: none }
+  }
+
+  survey.set_aside_reason(1, "It still counts.")
 
   survey.add(max_pits, pit_labeled("last"))
   expect survey.add(max_pits + 1, pit_labeled("extra")) fails error.Error { status: 409, .. }
