@@ -380,11 +380,11 @@ const eastern_fan: List<Measured> = [
 ]
 
 // Adds a deposit with these pits, and returns its path.
-fn add_survey(measured: [Measured], vent: Position = origin) -> Text {
-  deposit = "/deposits/{post_deposit(admin(), "Unit A", vent: vent).int_at("id")}"
+fn add_survey(measured: [Measured], vent: Position = origin, name: Str = "Unit A") -> Text {
+  deposit = "/deposits/{post_deposit(admin(), name, vent: vent).int_at("id")}"
   for i, (east_m, north_m, thickness) in measured {
     expect admin()
-        .post("{deposit}/pits", pit_json("P{i}", east_m, north_m, thickness, vent))
+        .post("{deposit}/pits", pit_json("P{i + 1}", east_m, north_m, thickness, vent))
         .status()
       == 201
   }
@@ -743,6 +743,87 @@ test "a pit that's corrected and set aside at once gets both changes" {
   })
 }
 
+// In a scene's first deposit, P1 to P12 have the ids 1 to 12.
+const twelve_pits: List<Measured> = [
+  (2_000, 0, "1400"),
+  (-1_500, 0, "400"),
+  (1_000, 2_000, "410"),
+  (3_000, -3_000, "270"),
+  (7_000, 1_000, "520"),
+  (9_000, 4_000, "120"),
+  (12_000, -2_000, "180"),
+  (16_000, 3_000, "54"),
+  (20_000, -5_000, "18"),
+  (25_000, 0, "14"),
+  (-3_000, -2_000, "31"),
+  (4_000, 6_000, "25"),
+]
+
+// P6's northing has a zero too many.
+fn mistyped_pits() -> List<Measured> {
+  twelve_pits[..5] + [(9_000, 40_000, "120")] + twelve_pits[6..]
+}
+
+fn have_same_numbers(fits: Reply, other: Reply) -> Bool {
+  ["axis", "misfit", "contours"].all(field => fits.json_at(field) == other.json_at(field))
+}
+
+test "a pit that's aside has no effect on the fit, and comes back as if it had never left" {
+  with_server(() => {
+    deposit = add_survey(mistyped_pits())
+    (pit, fits) = ("{deposit}/pits/6", "{deposit}/fits")
+    dragged = admin().get(fits)
+    expect has_bearing(dragged, 304) and dragged.json_at("misfit") == "0.989"
+    expect dragged.json_at("pits_aside") == "[]"
+
+    aside = set_aside(pit)
+    without = admin().get(fits)
+    expect without.int_at("contributing_pits.size") == 11
+    expect without.json_at("pits_aside") == "[{aside.body}]"
+    expect has_length(without, "semi_major_m", 15_635.0)
+    never_dug = add_survey(twelve_pits[..5] + twelve_pits[6..], name: "Unit B")
+    expect have_same_numbers(without, admin().get("{never_dug}/fits"))
+
+    wait(1m)
+    corrected = admin().put(pit, pit_json("P6", 9_000, 4_000, "120", origin))
+    expect corrected.text_at("aside_reason") == "Position in doubt"
+    expect admin().get(fits).body == without.body.replace(aside.body, corrected.body)
+
+    expect admin().delete("{pit}/aside").status() == 200
+    back = admin().get(fits)
+    expect back.int_at("contributing_pits.size") == 12 and back.json_at("pits_aside") == "[]"
+    expect has_bearing(back, 907) and back.json_at("misfit") == "0.057"
+    expect has_length(back, "semi_major_m", 15_628.0)
+    expect have_same_numbers(back, admin().get("{add_survey(twelve_pits, name: "Unit C")}/fits"))
+  })
+}
+
+test "a pit that's aside doesn't count toward a contour's kind, and is listed even if it's zero" {
+  with_server(() => {
+    deposit = add_survey(twelve_pits + [(5_000, 0, "0")])
+    fits = "{deposit}/fits?contours_mm=15"
+    before = admin().get(fits)
+
+    wait(1m)
+    bare = set_aside("{deposit}/pits/13")
+    expect admin().get(fits).text_at("fitted_at") == before.text_at("fitted_at")
+    expect admin().get(fits).text_at("contours.0.kind") == "interpolated"
+
+    thinnest = set_aside("{deposit}/pits/10")
+    expect admin().get(fits).text_at("contours.0.kind") == "extrapolated"
+    expect admin().get(fits).json_at("pits_aside") == "[{thinnest.body},{bare.body}]"
+  })
+}
+
+test "a pit that's aside doesn't move the pits' side" {
+  with_server(() => {
+    // It would pull the mean of all the pits west of the vent.
+    deposit = add_survey(eastern_fan + [(-200_000, 0, "1")])
+    expect set_aside("{deposit}/pits/11").status() == 200
+    expect has_bearing(admin().get("{deposit}/fits"), 901)
+  })
+}
+
 // ## A plain model of two deposits
 
 type Unit = first | second
@@ -752,13 +833,15 @@ type Depth = Int where 0 <= it <= 2  // in tens of millimeters
 type Action =
   | record(Unit, Place, Depth)
   | relabel(Unit, Place)
+  | set_aside(Unit, Place)
+  | bring_back(Unit, Place)
   | remove(Unit, Place)
   | ask(Unit)
   | restart
 
 type Actions = List<Action> where it.size <= 12
 
-data ModelPit { id: Int, place: Place, label: Text, thickness_mm: Thickness }
+data ModelPit { id: Int, place: Place, label: Text, thickness_mm: Thickness, reason: Text? = none }
 
 // `fitted` has the samples behind each fit since the server started, and its `fitted_at`, in the
 // order that they were last asked for.
@@ -773,9 +856,14 @@ fn ModelPit.sample(self) -> Sample {
   Sample { position: Position { easting_m, northing_m }, thickness_mm: @thickness_mm }
 }
 
-fn listing(listed: [ModelPit]) -> Text {
-  "[{listed.map(pit => "\{\"id\":{pit.id},{pit.body()[1..]}").join(",")}]"
+// Its members as a reply shows them, without the braces.
+fn ModelPit.fields(self) -> Text {
+  body = @body()
+  aside = if @reason is some(reason) { ",\"aside_reason\":{json.quote(reason)}" } else { "" }
+  "\"id\":{@id},{body[1..body.size - 1]}{aside}"
 }
+
+fn listing(listed: [ModelPit]) -> Text { "[{listed.map(pit => "\{{pit.fields()}}").join(",")}]" }
 
 // Corrects the pit at this place, or adds one.
 fn ModelDeposit.record(edit self, place: Place, thickness_mm: Thickness) {
@@ -793,7 +881,7 @@ fn ModelDeposit.ask(edit self) {
 
   since = checkpoint()
   reply = admin().get("{@path}/fits")
-  contributing = @pits.filter(pit => pit.thickness_mm != 0)
+  contributing = @pits.filter(pit => pit.thickness_mm != 0 and pit.reason is none)
   if contributing.size < 6 {
     expect reply.int_at("more_pits_needed") == 6 - contributing.size and count_fits(since) == 0
     return
@@ -802,6 +890,7 @@ fn ModelDeposit.ask(edit self) {
   samples = contributing.map(pit => pit.sample())
   fresh = thinning.fit(origin, samples)
   expect reply.json_at("contributing_pits") == listing(contributing)
+  expect reply.json_at("pits_aside") == listing(@pits.filter(pit => pit.reason is not none))
   expect reply.int_at("axis.bearing_tenths") == fresh.bearing
   expect reply.json_at("contours") == json.encode(contours.draw(fresh, origin, samples, [100, 10]))
   if @fitted.last_items(2).first_where(((earlier, _)) => earlier == samples)
@@ -820,7 +909,7 @@ test "the server agrees with the model on its pits, its fits and when it refits"
 ) {
   set_time_limit(120s)
   with_server(() => {
-    // Both start with the same pits, and just enough of them.
+    // Both start with the same pits, and just enough of them. Then the second gets one to spare.
     var model = Unit.all.map(unit => ModelDeposit {
       path: "/deposits/{post_deposit(admin(), unit.name, vent: origin).int_at("id")}",
     })
@@ -833,6 +922,7 @@ test "the server agrees with the model on its pits, its fits and when it refits"
       deposit.ask()
     }
 
+    model[1].record(6, 10)
     for action in actions {
       match action {
         :record(unit, place, depth) => model[Int(unit)].record(place, Millimeters(10 * depth))
@@ -841,6 +931,19 @@ test "the server agrees with the model on its pits, its fits and when it refits"
           edit pit = deposit.pits.first_where(pit => pit.place == place) else continue
           pit.label += "'"
           deposit.record(place, pit.thickness_mm)
+        }
+        :set_aside(unit, place) => {
+          edit deposit = model[Int(unit)]
+          edit pit = deposit.pits.first_where(pit => pit.place == place) else continue
+          reason = "{pit.reason else "Eroded"}!"
+          expect set_aside("{deposit.path}/pits/{pit.id}", reason).status() == 200
+          pit.reason = reason
+        }
+        :bring_back(unit, place) => {
+          edit deposit = model[Int(unit)]
+          edit pit = deposit.pits.first_where(pit => pit.place == place) else continue
+          expect admin().delete("{deposit.path}/pits/{pit.id}/aside").status() == 200
+          pit.reason = none
         }
         :remove(unit, place) => {
           edit deposit = model[Int(unit)]

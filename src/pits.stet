@@ -39,6 +39,10 @@ fn SavedPit.new(id: Int, row: PitRow?) -> SavedPit {
   }
 }
 
+pub fn SavedPit.is_aside(self) -> Bool { @aside_reason is not none }
+
+pub fn SavedPit.contributes(self) -> Bool { @thickness_mm > 0 and not @is_aside() }
+
 // Returns all of a deposit's pits, in the order of their ids.
 pub fn load(caller: SignedIn<Text>, edit tx: Tx, deposit_id: Int) -> List<SavedPit> {
   tx.all<SavedPit>("""

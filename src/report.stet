@@ -18,6 +18,7 @@ pub data Fitted {
   misfit: Misfit,
   contours: List<Contour>,
   contributing_pits: List<SavedPit>,
+  pits_aside: List<SavedPit>,
 }
 
 pub data Axis { bearing_tenths: Bearing, bearing_error_tenths: Int }
@@ -31,18 +32,20 @@ pub fn make(
   chosen: Contours,
   fit: fn(Inputs) -> Fit fails error.Error,
 ) -> Report {
-  spec above_zero = pits.count(pit => pit.thickness_mm > 0)
-  claim if above_zero < deposit.required_pits {
+  spec usable = pits.count(pit => pit.thickness_mm > 0 and pit.aside_reason is none)
+  claim if usable < deposit.required_pits {
     succeeds
       and result is :needs_pits(short)
-      and short.more_pits_needed == deposit.required_pits - above_zero
+      and short.more_pits_needed == deposit.required_pits - usable
       and short.required_pits == deposit.required_pits
   } else if succeeds {
     result is :fitted(_)
   }
 
   claim if succeeds and result is :fitted(fitted) {
-    fitted.contributing_pits == pits.filter(pit => pit.thickness_mm > 0)
+    fitted.contributing_pits
+        == pits.filter(pit => pit.thickness_mm > 0 and pit.aside_reason is none)
+      and fitted.pits_aside == pits.filter(pit => pit.aside_reason is not none)
   }
 
   claim if succeeds and result is :fitted(Fitted { contours: listed, .. }) {
@@ -67,7 +70,7 @@ pub fn make(
       and fitted.contours == contours.draw(own, deposit.vent, listed, chosen)
   }
 
-  contributing_pits = pits.filter(pit => pit.thickness_mm > 0)
+  contributing_pits = pits.filter(pit => pit.contributes())
   more_pits_needed = deposit.required_pits - contributing_pits.size
   if more_pits_needed > 0 {
     return :needs_pits(Shortfall { more_pits_needed, required_pits: deposit.required_pits })
@@ -83,5 +86,6 @@ pub fn make(
     misfit: Misfit.from_float(found.misfit, :half_even) else panic("a fit's error is finite"),
     contours: contours.draw(found, deposit.vent, samples, chosen),
     contributing_pits,
+    pits_aside: pits.filter(pit => pit.is_aside()),
   })
 }
