@@ -11,7 +11,7 @@ import ./bearing { Bearing }
 import ./direction { Candidate }
 import ./ellipses { Reach, Shape }
 import ./least_squares { Estimate }
-import ./measures { Contours, Position, Thickness, max_distance_m }
+import ./measures { Contours, Millimeters, Position, Thickness, max_distance_m }
 
 pub data Sample { position: Position, thickness_mm: Thickness }
 
@@ -22,10 +22,26 @@ pub type Thinning {
   pub readonly shape: Shape,
   // The root mean square of the pits' errors in the logarithm of thickness.
   pub readonly misfit: F64,
-  log_vent_thickness: F64,
-  decay: F64,
-  exponent: F64,
+  // The sum of those errors' squares.
+  pub readonly squared_error: F64,
+  // One pit's likely error. It's estimated from the closest fit, which may not be this one.
+  pub readonly scatter: F64,
+  model: Model<F64>,
   scale_m: F64,
+}
+
+// Returns the logarithm of the factor by which the fit is too thick at a sample. `vent` is the one
+// that it was fitted around.
+pub fn Thinning.error_at(self, vent: Position, sample: Sample) -> F64 {
+  require sample.thickness_mm > 0
+
+  @model.errors([Point(vent, @scale_m, sample)])[0]
+}
+
+// Returns the fit's thickness at a position, or none if that's over 1 km.
+pub fn Thinning.thickness_at(self, vent: Position, position: Position) -> Thickness? {
+  millimeters = @error_at(vent, Sample { position, thickness_mm: 1 }).exp()
+  Thickness.of(try Millimeters.from_float(millimeters, :half_even))
 }
 
 pub type Extent = reaches(Reach) | too_thick | too_wide
@@ -63,9 +79,9 @@ pub fn Thinning.extents(self, chosen: Contours) -> List<Extent> {
 fn Thinning.extent(self, thickness: Thickness) -> Extent {
   require thickness > 0
 
-  fall = @log_vent_thickness - log_of(thickness)
+  fall = @model.log_vent_thickness - log_of(thickness)
   if fall <= 0.0 { return :too_thick }
-  reach_m = @scale_m * (fall / @decay).pow(1.0 / @exponent)
+  reach_m = @scale_m * (fall / @model.decay).pow(1.0 / @model.exponent)
   :reaches(reach_m.round().to_int(low: 0, high: max_distance_m) else return :too_wide)
 }
 
@@ -127,10 +143,10 @@ pub fn fit(vent: Position, samples: [Sample]) -> Thinning {
     bearing: bearing_of(reported),
     bearing_error: max(bearing_error(reported, closest, minima, deviation), spread),
     shape: Shape { offset: thousandths(model.offset), width: thousandths(model.width) },
-    misfit: (squared_error(reported, points) / F64(points.size)).sqrt(),
-    log_vent_thickness: model.log_vent_thickness,
-    decay: model.decay,
-    exponent: model.exponent,
+    misfit: (candidates[chosen].squared_error / F64(points.size)).sqrt(),
+    squared_error: candidates[chosen].squared_error,
+    scatter: deviation,
+    model,
     scale_m,
   }
 }

@@ -414,20 +414,16 @@ test "any pits give a fit, and the same one again" (
 ) {
   samples = drawn.map(sample => Sample { ..sample, thickness_mm: max(sample.thickness_mm, 0.01) })
   found = fit(any_vent, samples)
-  expect found.misfit >= 0.0 and 0 <= found.bearing_error <= 1_800 and found.decay > 0.0
+  expect found.misfit >= 0.0 and 0 <= found.bearing_error <= 1_800 and found.model.decay > 0.0
   expect fit(any_vent, samples) == found
   if contour > 0 { _ = found.extent(contour) }
 }
 
-// It's 1000.005 mm thick at the vent, and e times thinner at 20,000 km, which is 367.881 mm.
-fn wide_deposit() -> Thinning {
-  Thinning {
-    ..fit(vent, [sample_at(0.0, 0.0, 1.0)]),
-    log_vent_thickness: 1_000.005.ln(),
-    decay: 1.0,
-    exponent: 1.0,
-    scale_m: 20_000_000.0,
-  }
+// By default it's 1000.005 mm thick at the vent, and e times thinner, or 367.881 mm, at 20,000 km.
+fn wide_deposit(exponent: F64 = 1.0, vent_mm: F64 = 1_000.005) -> Thinning {
+  found = fit(vent, [sample_at(0.0, 0.0, 1.0)])
+  model = Model { ..found.model, log_vent_thickness: vent_mm.ln(), decay: 1.0, exponent }
+  Thinning { ..found, model, scale_m: 20_000_000.0 }
 }
 
 test "isopachs end at the vent's thickness, and at 20,000 km" {
@@ -450,7 +446,40 @@ test "a contour's extent doesn't depend on which others are chosen" (
 
 test "a formula that's out of order still leaves no gap among the extents" {
   // With this exponent, the thinner an isopach is, the less far it reaches.
-  found = Thinning { ..wide_deposit(), exponent: -1.0 }
+  found = wide_deposit(exponent: -1.0)
   expect found.extent(500) is :too_wide and found.extent(100) is :reaches(_)
   expect found.extents([2_000, 500, 100]) == [:too_thick, :too_wide, :too_wide]
+}
+
+test "a fit has the true deposit's thickness between its pits, and at the vent" {
+  truth = Truth { degrees: each(20.0, 250.0), exponent: 0.7 }
+  at_vent = sample_at(0.0, 0.0, 2_000.0)
+  found = fit(vent, truth.dig(30, 0.0) + [at_vent])
+  for sample in truth.dig(30, 0.0, seed: 2) + [at_vent] {
+    expect found.thickness_at(vent, sample.position) is some(fitted_mm)
+      and (F64(fitted_mm) / F64(sample.thickness_mm) - 1.0).abs() < 0.01
+  }
+
+  expect found.thickness_at(vent, Position { easting_m: -20_000_000, northing_m: 0 }) == 0
+}
+
+test "a fit's thickness is rounded to two places, and ends at 1 km" {
+  expect wide_deposit(vent_mm: 12.346).thickness_at(vent, vent) == 12.35
+  expect wide_deposit(vent_mm: 1_000_000.004).thickness_at(vent, vent) == 1_000_000
+  expect wide_deposit(vent_mm: each(1_000_000.01, 1e300)).thickness_at(vent, vent) is none
+}
+
+test "a fit's squared error is that of its errors at its own pits" (
+  any_vent: Position,
+  drawn: Samples,
+) {
+  samples = drawn.map(sample => Sample { ..sample, thickness_mm: max(sample.thickness_mm, 0.01) })
+  found = fit(any_vent, samples)
+  errors = samples.map(sample => found.error_at(any_vent, sample))
+  expect found.squared_error == errors.sum(error => error * error) and found.scatter >= 0.2
+}
+
+test "the scatter allows for the six unknowns" {
+  found = fit(vent, Truth { degrees: 60.0 }.dig(31, 1.0))
+  expect (found.scatter - found.squared_error.sqrt() / 5.0).abs() < 1e-9
 }
