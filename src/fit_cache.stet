@@ -24,21 +24,21 @@ pub fn get(request: http.Request, inputs: Inputs, asked_at: Moment) -> Fit {
   // It's never stale, and never another deposit's.
   claim if succeeds { result.inputs == inputs }
 
-  in_turn(inputs.deposit_id, () => reuse_or_fit(request, inputs, asked_at))
+  in_turn("fit", inputs.deposit_id, () => reuse_or_fit(request, inputs, asked_at))
 }
 
 fn reuse_or_fit(request: http.Request, inputs: Inputs, asked_at: Moment) -> Fit {
   claim if succeeds { result.inputs == inputs }
 
   // It's only worked out if it isn't kept already.
-  claim before http.Request.compute { last Kept.find(inputs) returned none }
+  claim before http.Request.compute { last Kept<Fit>.find(inputs) returned none }
 
   // Whichever fit a reader is given is kept as the deposit's latest, however it was come by.
-  claim if succeeds { Kept.keep(result, asked_at, _) called }
-  claim before Kept.keep(_, _, now) { last Clock.now returned now }
+  claim if succeeds { Kept<Fit>.keep(result, asked_at, _) called }
+  claim before Kept<Fit>.keep(_, _, now) { last Clock.now returned now }
 
-  fit = Kept.find(inputs) else work_out(request, inputs)
-  Kept.keep(fit, asked_at, Clock.now())
+  fit = Kept<Fit>.find(inputs) else work_out(request, inputs)
+  Kept<Fit>.keep(fit, asked_at, Clock.now())
   fit
 }
 
@@ -50,46 +50,57 @@ fn work_out(request: http.Request, inputs: Inputs) -> Fit {
   Fit { inputs, thinning: found, fitted_at: Clock.now() }
 }
 
-// A deposit's readers take turns, so that those who ask at once share one fit.
-pub fn in_turn<T>(deposit_id: Int, work: fn() -> T fails error.Error) -> T {
-  slots.run_when_free("fit {deposit_id}", () => 1, 20s, work) else fail error.new(503, code: "busy")
+// A deposit's readers take turns at each job, so that those who ask at once share its result.
+pub fn in_turn<T>(job: Str, deposit_id: Int, work: fn() -> T fails error.Error) -> T {
+  slots.run_when_free("{job} {deposit_id}", () => 1, 20s, work)
+    else fail error.new(503, code: "busy")
 }
 
 // ## The fits that are kept
 
-pub port Kept {
-  find(inputs: Inputs) readonly -> Fit?
-    claim if result is some(fit) { fit.inputs == inputs }
+// A fit, or other work that depends on the same inputs. Each type is kept apart from the others, so
+// it never pushes one of them out.
+pub trait Reusable: Copy + Owned { source(self) -> read Inputs uses nothing }
 
-  keep(take fit: Fit, asked_at: Moment, now: Moment)
+pub Fit is Reusable {
+  fn source(self) -> read Inputs { @inputs }
+}
+
+pub port Kept<T: Reusable> {
+  find(inputs: Inputs) readonly -> T?
+    claim if result is some(fit) { fit.source() == inputs }
+
+  keep(take fit: T, asked_at: Moment, now: Moment)
 }
 
 // `given_at` is when a reader last got the fit.
-data Entry { fit: Fit, given_at: Moment }
+data Entry<T> { fit: T, given_at: Moment }
 
 // A deposit's fits are in the order that they were last given out. It has its last two, and more
 // only if its readers overlapped with its changes.
-pub locked type KeptFits { by_deposit: Map<Int, List<Entry>> = Map() }
+pub locked type KeptFits<T: Reusable> { by_deposit: Map<Int, List<Entry<T>>> = Map() }
 
-pub fn KeptFits.new() -> KeptFits { KeptFits {} }
+pub fn KeptFits.new<T: Reusable>() -> KeptFits<T> { KeptFits {} }
 
-spec fn KeptFits.entries(self, deposit_id: Int) -> [Entry] { @by_deposit.get(deposit_id) else [] }
+spec fn KeptFits.entries(self, deposit_id: Int) -> [Entry<T>] {
+  @by_deposit.get(deposit_id) else []
+}
 
-pub KeptFits is Kept {
-  fn find(self, inputs: Inputs) -> Fit? {
+pub KeptFits<T> is Kept<T> {
+  fn find(self, inputs: Inputs) -> T? {
     claim (result is not none)
-      == any entry in @entries(inputs.deposit_id) { entry.fit.inputs == inputs }
+      == any entry in @entries(inputs.deposit_id) { entry.fit.source() == inputs }
 
     entries = try @by_deposit.get(inputs.deposit_id)
-    copy (try entries.first_where(entry => entry.fit.inputs == inputs)).fit
+    copy (try entries.first_where(entry => entry.fit.source() == inputs)).fit
   }
 
   // A fit that nobody has been given since `asked_at` came from earlier pits. The last of those
   // stays, for a reader who loaded them and is still on the way. One that has been given out since
   // may come from later pits, if it's this reader who was slow, so that stays too.
-  fn keep(edit self, take fit: Fit, asked_at: Moment, now: Moment) {
-    spec id = (old fit).inputs.deposit_id
-    spec others = (old self).entries(id).filter(entry => entry.fit.inputs != (old fit).inputs)
+  fn keep(edit self, take fit: T, asked_at: Moment, now: Moment) {
+    spec id = (old fit).source().deposit_id
+    spec others = (old self).entries(id).filter(entry => entry.fit.source() != (old fit).source())
     claim any dropped in 0..=others.size {
       identical(@entries(id), others[dropped..] + [Entry { fit: old fit, given_at: now }])
         and (dropped == 0 or dropped < others.size)
@@ -104,8 +115,8 @@ pub KeptFits is Kept {
       other == id or identical(@entries(other), (old self).entries(other))
     }
 
-    edit entries = @by_deposit.get_or_insert(fit.inputs.deposit_id, [])
-    entries.retain(entry => entry.fit.inputs != fit.inputs)
+    edit entries = @by_deposit.get_or_insert(fit.source().deposit_id, [])
+    entries.retain(entry => entry.fit.source() != fit.source())
     superseded = entries.find_where(other => other.given_at >= asked_at) else entries.size
     entries.remove_range(0, max(superseded - 1, 0))
     entries.push(Entry { fit, given_at: now })

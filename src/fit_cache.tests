@@ -8,22 +8,22 @@ fn inputs_of(deposit_id: Int, thickness_mm: Thickness) -> Inputs {
 
 fn at(seconds: Int) -> Moment { Moment.from_seconds(seconds) }
 
-fn KeptFits.fit(edit self, inputs: Inputs, asked: Int, ended: Int) {
+fn ask(edit kept: KeptFits<Fit>, inputs: Inputs, asked: Int, ended: Int) {
   found = thinning.fit(inputs.vent, inputs.samples)
-  fit = @find(inputs) else Fit { inputs, thinning: found, fitted_at: at(ended) }
-  @keep(fit, at(asked), at(ended))
+  fit = kept.find(inputs) else Fit { inputs, thinning: found, fitted_at: at(ended) }
+  kept.keep(fit, at(asked), at(ended))
 }
 
 test "a deposit keeps its last two fits, and leaves another's alone" {
-  var kept = KeptFits()
-  kept.fit(inputs_of(1, 5), asked: 0, ended: 1)
-  kept.fit(inputs_of(2, 5), asked: 2, ended: 3)
-  kept.fit(inputs_of(2, 6), asked: 4, ended: 5)
+  var kept = KeptFits.new<Fit>()
+  ask(edit kept, inputs_of(1, 5), asked: 0, ended: 1)
+  ask(edit kept, inputs_of(2, 5), asked: 2, ended: 3)
+  ask(edit kept, inputs_of(2, 6), asked: 4, ended: 5)
 
   // A reader who loaded the old pits may only get here now.
   expect kept.find(inputs_of(2, 5))?.fitted_at == at(3)
 
-  kept.fit(inputs_of(2, 7), asked: 6, ended: 7)
+  ask(edit kept, inputs_of(2, 7), asked: 6, ended: 7)
   expect kept.find(inputs_of(1, 5))?.fitted_at == at(1)
   expect kept.find(inputs_of(2, 5)) is none
   expect kept.find(inputs_of(2, 6))?.fitted_at == at(5)
@@ -31,25 +31,25 @@ test "a deposit keeps its last two fits, and leaves another's alone" {
 }
 
 test "slow readers of old pits don't push out the fit of the new ones" {
-  var kept = KeptFits()
-  kept.fit(inputs_of(1, 6), asked: 1, ended: 2)
-  kept.fit(inputs_of(1, 5), asked: 0, ended: 3)
-  kept.fit(inputs_of(1, 4), asked: 0, ended: 4)
+  var kept = KeptFits.new<Fit>()
+  ask(edit kept, inputs_of(1, 6), asked: 1, ended: 2)
+  ask(edit kept, inputs_of(1, 5), asked: 0, ended: 3)
+  ask(edit kept, inputs_of(1, 4), asked: 0, ended: 4)
   expect kept.find(inputs_of(1, 6))?.fitted_at == at(2)
 
-  kept.fit(inputs_of(1, 7), asked: 5, ended: 6)
+  ask(edit kept, inputs_of(1, 7), asked: 5, ended: 6)
   expect kept.by_deposit[1].size == 2
 }
 
 test "a fit that came back with an undo is kept as a new one would be" {
-  var kept = KeptFits()
-  kept.fit(inputs_of(1, 5), asked: 0, ended: 1)
-  kept.fit(inputs_of(1, 6), asked: 2, ended: 3)
-  kept.fit(inputs_of(1, 5), asked: 5, ended: 6)
+  var kept = KeptFits.new<Fit>()
+  ask(edit kept, inputs_of(1, 5), asked: 0, ended: 1)
+  ask(edit kept, inputs_of(1, 6), asked: 2, ended: 3)
+  ask(edit kept, inputs_of(1, 5), asked: 5, ended: 6)
   expect kept.by_deposit[1].size == 2
 
   // These readers loaded other pits before the undo.
-  kept.fit(inputs_of(1, 7), asked: 4, ended: 7)
-  kept.fit(inputs_of(1, 8), asked: 4, ended: 8)
+  ask(edit kept, inputs_of(1, 7), asked: 4, ended: 7)
+  ask(edit kept, inputs_of(1, 8), asked: 4, ended: 8)
   expect kept.find(inputs_of(1, 5))?.fitted_at == at(1)
 }

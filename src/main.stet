@@ -54,7 +54,7 @@ fn main() {
   opened.migrate<database.Migrations>()
 
   // Up to four cores serve requests. They share what's created above.
-  with fit_cache.Kept = fit_cache.KeptFits() {
+  with fit_cache.Kept = fit_cache.KeptFits.new<fit_cache.Fit>() {
     cores.each(config.core_count(port), _ => {
       with Db = opened {
         http.serve(

@@ -971,7 +971,9 @@ test "the server agrees with the model on its pits, its fits and when it refits"
 fn serve_with_slow_fit(fit_time: Duration) -> u8 {
   with slots.Slots = slots.SlotTable.new() {
     (exit_code, _) = tasks.all(main, () => {
-      _ = fit_cache.in_turn(1, () => tasks.sleep(fit_time)) catch _ { panic("the turn is free") }
+      _ = fit_cache.in_turn("fit", 1, () => tasks.sleep(fit_time)) catch _ {
+        panic("the turn is free")
+      }
     })
 
     exit_code
