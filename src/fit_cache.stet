@@ -10,7 +10,7 @@ import server/slots
 import ./measures { Position }
 import ./thinning { Sample, Thinning }
 
-pub data Inputs { deposit_id: Int, vent: Position, samples: List<Sample> }
+pub data Inputs { deposit_id: Int, vent: Position, required_pits: Int, samples: List<Sample> }
 
 pub type Fit {
   pub readonly inputs: Inputs,

@@ -3,7 +3,7 @@ import ./measures { Thickness }
 const vent = Position { easting_m: 0, northing_m: 0 }
 
 fn inputs_of(deposit_id: Int, thickness_mm: Thickness) -> Inputs {
-  Inputs { deposit_id, vent, samples: [Sample { position: vent, thickness_mm }] }
+  Inputs { deposit_id, vent, required_pits: 6, samples: [Sample { position: vent, thickness_mm }] }
 }
 
 fn at(seconds: Int) -> Moment { Moment.from_seconds(seconds) }

@@ -78,8 +78,13 @@ pub fn make(
 
   samples =
     contributing_pits.map(pit => Sample { position: pit.position, thickness_mm: pit.thickness_mm })
-  Fit { thinning: found, fitted_at, .. } =
-    fit(Inputs { deposit_id: deposit.id.value, vent: deposit.vent, samples })
+  Fit { thinning: found, fitted_at, .. } = fit(Inputs {
+    deposit_id: deposit.id.value,
+    vent: deposit.vent,
+    required_pits: deposit.required_pits,
+    samples,
+  })
+
   :fitted(Fitted {
     fitted_at,
     axis: Axis { bearing_tenths: found.bearing, bearing_error_tenths: found.bearing_error },
