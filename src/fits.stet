@@ -1,11 +1,13 @@
-// The route for a deposit's fits.
+// The routes for a deposit's fits, and for the checks of its pits.
 import server/db
 import server/http { SignedIn }
 import server/verbs { Verbs }
+import ./checks { Checks }
 import ./deposits
 import ./fit_cache
 import ./measures { Contours }
 import ./pits
+import ./refits
 import ./report { Report }
 
 pub fn add_routes(edit router: http.Router<Text>) {
@@ -13,6 +15,12 @@ pub fn add_routes(edit router: http.Router<Text>) {
   // request's usual 250 ms when the server is busy.
   router.with(http.Options { time_limit: 1m }, group => {
     group.read("GET /deposits/:deposit_id/fits", show_fits)
+
+    // Checks can take ten times as long. A request gets 500 once it has used 40 times its `cpu`, so
+    // that has to come to more than the minute.
+    group.with(http.Options { cpu: 2s }, slower => {
+      slower.read("GET /deposits/:deposit_id/checks", show_checks)
+    })
   })
 }
 
@@ -50,4 +58,13 @@ fn show_fits(
 
   contours_mm = if chosen.contours_mm.is_empty() { deposit.contours_mm } else { chosen.contours_mm }
   report.make(deposit, saved_pits, contours_mm, inputs => fit_cache.get(request, inputs, asked_at))
+}
+
+fn show_checks(caller: SignedIn<Text>, request: http.Request, deposit_id: Int) -> Checks {
+  asked_at = Clock.now()
+  (deposit, saved_pits) = db.snapshot(tx => {
+    (deposits.load(caller, edit tx, deposit_id), pits.load(caller, edit tx, deposit_id))
+  })
+
+  checks.make(deposit, saved_pits, inputs => refits.get(request, inputs, asked_at))
 }

@@ -12,9 +12,10 @@ import ./access { Role }
 import ./accounts
 import ./database
 import ./deposits
-import ./fit_cache
+import ./fit_cache { Fit, Kept, KeptFits }
 import ./fits
 import ./pits
+import ./refits { Refits }
 import ./survey
 
 // Only these write to the database, so a pit can't change except under its deposit's lock.
@@ -54,7 +55,7 @@ fn main() {
   opened.migrate<database.Migrations>()
 
   // Up to four cores serve requests. They share what's created above.
-  with fit_cache.Kept = fit_cache.KeptFits.new<fit_cache.Fit>() {
+  with Kept = KeptFits.new<Fit>(), Kept = KeptFits.new<Refits>() {
     cores.each(config.core_count(port), _ => {
       with Db = opened {
         http.serve(

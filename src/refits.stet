@@ -36,18 +36,17 @@ fn work_out(request: http.Request, inputs: Inputs) -> Refits {
   // and keeping a new fit could push out one that an undo is about to bring back.
   whole = Kept<Fit>.find(inputs)?.thinning
     else request.compute(() => thinning.fit(inputs.vent, inputs.samples))
-  without = request.compute(() => leave_each_out(inputs, whole))
+
+  // Each refit is computed by itself, since one `compute` of them all could pass the CPU limit.
+  var without = Map<Int, Thinning>()
+  for at in tried(inputs, whole) { without[at] = request.compute(() => fit_without(inputs, at)) }
+
   Log.line("checked deposit {inputs.deposit_id} with {without.size} refits")
   Refits { inputs, whole, without, checked_at: Clock.now() }
 }
 
-fn leave_each_out(inputs: Inputs, whole: Thinning) -> Map<Int, Thinning> {
-  var without = Map<Int, Thinning>()
-  for at in tried(inputs, whole) {
-    without[at] = thinning.fit(inputs.vent, inputs.samples[..at] + inputs.samples[at + 1..])
-  }
-
-  without
+fn fit_without(inputs: Inputs, at: Int) -> Thinning {
+  thinning.fit(inputs.vent, inputs.samples[..at] + inputs.samples[at + 1..])
 }
 
 // Returns the places of the samples to leave out.

@@ -33,7 +33,6 @@ test "over 200, the ten that are missed by the largest factor are tried, and the
 
 test "each refit leaves out just its own pit" {
   inputs = inputs_of([1, 1, 1, 64, 1, 1, 1])
-  without = leave_each_out(inputs, thinning.fit(vent, inputs.samples))
-  expect without.map((at, refit) => (at, refit.thickness_at(vent, vent) else 0))
-    == [(0, 2), (1, 2), (2, 2), (3, 1), (4, 2), (5, 2), (6, 2)]
+  expect List.filled_by(7, at => fit_without(inputs, at).thickness_at(vent, vent) else 0)
+    == [2, 2, 2, 1, 2, 2, 2]
 }

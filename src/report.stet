@@ -7,7 +7,7 @@ import ./deposits { Deposit }
 import ./fit_cache { Fit, Inputs }
 import ./measures { Contours }
 import ./pits { SavedPit }
-import ./thinning { Sample }
+import ./thinning { Sample, Thinning }
 
 pub type Report = fitted(Fitted) | needs_pits(Shortfall)
 pub Report is Json { tag = :member("status") }
@@ -71,26 +71,42 @@ pub fn make(
   }
 
   contributing_pits = pits.filter(pit => pit.contributes())
-  more_pits_needed = deposit.required_pits - contributing_pits.size
-  if more_pits_needed > 0 {
-    return :needs_pits(Shortfall { more_pits_needed, required_pits: deposit.required_pits })
-  }
+  if shortfall(deposit, contributing_pits.size) is some(short) { return :needs_pits(short) }
 
-  samples =
-    contributing_pits.map(pit => Sample { position: pit.position, thickness_mm: pit.thickness_mm })
-  Fit { thinning: found, fitted_at, .. } = fit(Inputs {
-    deposit_id: deposit.id.value,
-    vent: deposit.vent,
-    required_pits: deposit.required_pits,
-    samples,
-  })
-
+  inputs = inputs_of(deposit, contributing_pits)
+  Fit { thinning: found, fitted_at, .. } = fit(inputs)
   :fitted(Fitted {
     fitted_at,
-    axis: Axis { bearing_tenths: found.bearing, bearing_error_tenths: found.bearing_error },
-    misfit: Misfit.from_float(found.misfit, :half_even) else panic("a fit's error is finite"),
-    contours: contours.draw(found, deposit.vent, samples, chosen),
+    axis: axis_of(found),
+    misfit: misfit_of(found),
+    contours: contours.draw(found, deposit.vent, inputs.samples, chosen),
     contributing_pits,
     pits_aside: pits.filter(pit => pit.is_aside()),
   })
+}
+
+pub fn shortfall(deposit: Deposit, contributing_count: Size) -> Shortfall? {
+  more_pits_needed = deposit.required_pits - contributing_count
+  if more_pits_needed <= 0 { return none }
+  Shortfall { more_pits_needed, required_pits: deposit.required_pits }
+}
+
+pub fn inputs_of(deposit: Deposit, contributing: [SavedPit]) -> Inputs {
+  Inputs {
+    deposit_id: deposit.id.value,
+    vent: deposit.vent,
+    required_pits: deposit.required_pits,
+    samples: contributing.map(pit => Sample {
+      position: pit.position,
+      thickness_mm: pit.thickness_mm,
+    }),
+  }
+}
+
+pub fn axis_of(found: Thinning) -> Axis {
+  Axis { bearing_tenths: found.bearing, bearing_error_tenths: found.bearing_error }
+}
+
+pub fn misfit_of(found: Thinning) -> Misfit {
+  Misfit.from_float(found.misfit, :half_even) else panic("a fit's error is finite")
 }
