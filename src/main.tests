@@ -955,6 +955,47 @@ test "of over 200 pits ten are tried, and of 200 all are" {
   })
 }
 
+test "checks of other pits don't cost a deposit the fit that it comes back to" {
+  with_server(() => {
+    deposit = add_survey(twelve_pits)
+    before = admin().get("{deposit}/fits")
+    for id in 1..=3 {
+      wait(1m)
+      expect set_aside("{deposit}/pits/{id}").status() == 200
+      expect admin().get("{deposit}/checks").status() == 200
+      expect admin().delete("{deposit}/pits/{id}/aside").status() == 200
+    }
+
+    expect admin().get("{deposit}/fits").body == before.body
+  })
+}
+
+fn count_checks(since: Checkpoint) -> Int {
+  since.log_lines().count(line => line.contains("checked deposit"))
+}
+
+test "readers who race a pit's setting aside share the old checks or the new, and never a mix" {
+  with_server(() => {
+    deposit = add_deposit("Unit A")
+    (pit, checks) = ("{deposit}/pits/{dig(deposit, to: 7)[2]}", "{deposit}/checks")
+    since = checkpoint()
+    replies = simulate(only: [], () => tasks.map_index(4, i => {
+      if i == 0 { expect set_aside(pit).status() == 200 }
+      admin().get(checks)
+    }))
+
+    // With that pit aside, too few are left to try any.
+    expect replies[0].contains("aside_reason")
+    for reply in replies {
+      is_old = not reply.contains("aside_reason")
+      expect column(reply, "score").all(shown => (shown != "null") == is_old)
+      expect is_old or reply.body == replies[0].body
+    }
+
+    expect admin().get(checks).body == replies[0].body and count_checks(since) <= 2
+  })
+}
+
 // ## A plain model of two deposits
 
 type Unit = first | second
@@ -968,6 +1009,7 @@ type Action =
   | bring_back(Unit, Place)
   | remove(Unit, Place)
   | ask(Unit)
+  | check(Unit)
   | restart
 
 type Actions = List<Action> where it.size <= 12
@@ -975,8 +1017,13 @@ type Actions = List<Action> where it.size <= 12
 data ModelPit { id: Int, place: Place, label: Text, thickness_mm: Thickness, reason: Text? = none }
 
 // `fitted` has the samples behind each fit since the server started, and its `fitted_at`, in the
-// order that they were last asked for.
-data ModelDeposit { path: Text, pits: List<ModelPit> = [], fitted: List<(List<Sample>, Text)> = [] }
+// order that they were last asked for. `checked` has the same for the checks.
+data ModelDeposit {
+  path: Text,
+  pits: List<ModelPit> = [],
+  fitted: List<(List<Sample>, Text)> = [],
+  checked: List<(List<Sample>, Text)> = [],
+}
 
 fn ModelPit.body(self) -> Text {
   pit_json(@label, westward_pits[@place].0, westward_pits[@place].1, "{@thickness_mm}", origin)
@@ -1024,18 +1071,73 @@ fn ModelDeposit.ask(edit self) {
   expect reply.json_at("pits_aside") == listing(@pits.filter(pit => pit.reason is not none))
   expect reply.int_at("axis.bearing_tenths") == fresh.bearing
   expect reply.json_at("contours") == json.encode(contours.draw(fresh, origin, samples, [100, 10]))
-  if @fitted.last_items(2).first_where(((earlier, _)) => earlier == samples)
-      is some((_, fitted_at)) {
-    expect count_fits(since) == 0 and reply.text_at("fitted_at") == fitted_at
-  } else {
-    expect count_fits(since) == 1
-  }
-
-  @fitted.retain(((earlier, _)) => earlier != samples)
-  @fitted.push((samples, reply.text_at("fitted_at")))
+  expect_reuse(edit @fitted, samples, reply.text_at("fitted_at"), count_fits(since))
 }
 
-test "the server agrees with the model on its pits, its fits and when it refits" (
+// The reply has the time `at`, and the server worked it out `count` times.
+fn expect_reuse(edit given: List<(List<Sample>, Text)>, samples: [Sample], at: Str, count: Int) {
+  if given.last_items(2).first_where(((earlier, _)) => earlier == samples) is some((_, first_at)) {
+    expect count == 0 and at == first_at
+  } else {
+    expect count == 1
+  }
+
+  given.retain(((earlier, _)) => earlier != samples)
+  given.push((copy samples, copy at))
+}
+
+fn shown_mm(found: thinning.Thinning, pit: ModelPit) -> Text {
+  if found.thickness_at(origin, pit.sample().position) is some(mm) { "{mm}" } else { "null" }
+}
+
+// Returns the pit's score in tenths, or -1 if it has none, and its JSON in the checks.
+fn ModelPit.check(self, contributing: [ModelPit]) -> (Int, Text) {
+  whole = thinning.fit(origin, contributing.map(pit => pit.sample()))
+  others = contributing.filter(pit => pit.id != @id)
+  var tenths = -1, without: Text = "null", score: Text = "null"
+  if 6 <= others.size < contributing.size {
+    rest = thinning.fit(origin, others.map(pit => pit.sample()))
+    fall = whole.misfit.powi(2) * F64(contributing.size) - rest.misfit.powi(2) * F64(others.size)
+    tenths = if fall > 0.0 {
+      (10.0 * fall.sqrt() / rest.scatter).round().to_int() else panic("it's finite")
+    } else {
+      0
+    }
+
+    score = "{tenths / 10}.{tenths % 10}"
+    axis = json.object()
+      .int("bearing_tenths", rest.bearing)
+      .int("bearing_error_tenths", rest.bearing_error)
+      .finish()
+    without =
+      "\{\"axis\":{axis},\"misfit\":{rest.misfit.to_fixed(3)},\"fitted_mm\":{shown_mm(rest, self)}}"
+  }
+
+  fitted_mm = whole.thickness_at(origin, @sample().position)
+  has_more = contributing.any(pit => fitted_mm is not some(mm) or mm > pit.thickness_mm)
+  suspect = @reason is none and (tenths > 40 or (@thickness_mm == 0 and has_more))
+  added = "\"fitted_mm\":{shown_mm(whole, self)},\"without\":{without},\"score\":{score}"
+  (tenths, "\{{@fields()},{added},\"suspect\":{suspect}}")
+}
+
+fn ModelDeposit.check(edit self) {
+  since = checkpoint()
+  reply = admin().get("{@path}/checks")
+  contributing = @pits.filter(pit => pit.thickness_mm != 0 and pit.reason is none)
+  if contributing.size < 6 {
+    expect reply.body == admin().get("{@path}/fits").body and count_checks(since) == 0
+    return
+  }
+
+  // The pits are in the order of their ids, and the sort is stable.
+  expected = @pits.map(pit => pit.check(contributing)).sorted_by(((tenths, _)) => -tenths)
+  expect reply.json_at("pits") == "[{expected.map(((_, text)) => copy text).join(",")}]"
+
+  samples = contributing.map(pit => pit.sample())
+  expect_reuse(edit @checked, samples, reply.text_at("checked_at"), count_checks(since))
+}
+
+test "the server agrees with the model on its pits, its fits, its checks and when it refits" (
   actions: Actions,
 ) {
   set_time_limit(120s)
@@ -1083,26 +1185,33 @@ test "the server agrees with the model on its pits, its fits and when it refits"
           deposit.pits.remove(at)
         }
         :ask(unit) => model[Int(unit)].ask()
+        :check(unit) => model[Int(unit)].check()
         :restart => {
           kill()
           start([])
-          for edit deposit in model { deposit.fitted.clear() }
+          for edit deposit in model {
+            deposit.fitted.clear()
+            deposit.checked.clear()
+          }
         }
       }
     }
 
-    for edit deposit in model { deposit.ask() }
+    for edit deposit in model {
+      deposit.check()
+      deposit.ask()
+    }
   })
 }
 
 // ## Waiting, and roles
 
 // A fit takes no simulated time, so a task beside the server stands in for a slow one. It holds the
-// first deposit's turn from the start.
-fn serve_with_slow_fit(fit_time: Duration) -> u8 {
+// first deposit's turn at this job from the start.
+fn serve_with_slow_fit(fit_time: Duration, job: Str = "fit") -> u8 {
   with slots.Slots = slots.SlotTable.new() {
     (exit_code, _) = tasks.all(main, () => {
-      _ = fit_cache.in_turn("fit", 1, () => tasks.sleep(fit_time)) catch _ {
+      _ = fit_cache.in_turn(job, 1, () => tasks.sleep(fit_time)) catch _ {
         panic("the turn is free")
       }
     })
@@ -1124,6 +1233,23 @@ test "a reader waits 20 s for a deposit that's being fitted, and nobody else wai
     expect patient.get("{unit_a}/fits").status() == status
     expect waited <= Clock.monotonic() - began < waited + 1s
     expect patient.get("{unit_a}/fits").int_at("axis.bearing_tenths") == 2_700
+  })
+}
+
+test "only the readers of a deposit's checks wait for them, and for 20 s" {
+  (check_time, status, waited) = each((19s, 200, 19s), (25s, 503, 20s))
+  began = Clock.monotonic()
+  test_db.run(() => serve_with_slow_fit(check_time, "check"), database.Migrations.steps, () => {
+    (unit_a, unit_b) = (add_deposit("Unit A"), add_deposit("Unit B"))
+    _ = (dig(unit_a), dig(unit_b))
+    expect admin().get("{unit_a}/fits").status() == 200
+    expect admin().get("{unit_b}/checks").status() == 200
+    expect Clock.monotonic() - began < 1s
+
+    patient = admin().with_timeout(1m)
+    expect patient.get("{unit_a}/checks").status() == status
+    expect waited <= Clock.monotonic() - began < waited + 1s
+    expect patient.get("{unit_a}/checks").text_at("status") == "checked"
   })
 }
 
