@@ -1,16 +1,23 @@
 #!/usr/bin/env python3
-"""Checks the largest deposits in the built server, while their fits are being read."""
+"""Checks the largest deposits in the built server, while their fits are being read.
+
+With an argument, the pits lie within that many radians of the downwind axis, which is slower to fit.
+"""
+import math
+import sys
 import time
 from concurrent.futures import ThreadPoolExecutor
 
 from support.service import add_deposit, make_pit, ok, serving
 
+SPREAD = float(sys.argv[1]) if sys.argv[1:] else math.pi
+
 
 def check(count, tried):
-    # A fan is slow to fit. Its last pit has its thickness typed in micrometers.
-    pits = [make_pit(number, turns=(-0.4, 0.4)) for number in range(count)]
+    # The last pit has its thickness typed in micrometers.
+    pits = [make_pit(number, turns=(-SPREAD, SPREAD)) for number in range(count)]
     pits[-1]["thickness_mm"] = round(min(pits[-1]["thickness_mm"] * 1000, 1000000))
-    deposit = add_deposit(f"fan of {count}", pits)
+    deposit = add_deposit(f"{count} pits", pits)
     fits = ok(0, "GET", f"{deposit}/fits")
 
     with ThreadPoolExecutor(1) as pool:
