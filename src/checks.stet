@@ -8,7 +8,7 @@ import ./measures { Position, Thickness }
 import ./pits { SavedPit }
 import ./refits { Refits }
 import ./report { Axis, Misfit, Shortfall }
-import ./thinning { Thinning }
+import ./thinning { Sample, Thinning }
 
 pub type Checks = checked(Checked) | needs_pits(Shortfall)
 pub Checks is Json { tag = :member("status") }
@@ -39,21 +39,59 @@ pub fn make(
   pits: [SavedPit],
   refit: fn(Inputs) -> Refits fails error.Error,
 ) -> Checks {
+  spec usable = pits.count(pit => is_usable(pit))
+  claim if usable < deposit.required_pits {
+    succeeds
+      and result is :needs_pits(short)
+      and short.more_pits_needed == deposit.required_pits - usable
+      and short.required_pits == deposit.required_pits
+  } else if succeeds {
+    result is :checked(_)
+  }
+
+  // Every pit is listed once, with its own check.
+  claim if succeeds and result is :checked(Checked { pits: listed, .. }) {
+    is_permutation(listed.map(check => check.pit.value), pits) and every check in listed {
+      any i in 0..pits.size { is_check_of(check, deposit, pits, i) }
+    }
+  }
+
+  claim if succeeds and result is :checked(Checked { pits: listed, .. }) {
+    every i in 1..listed.size { is_in_order(listed[i - 1], listed[i]) }
+  }
+
   contributing = pits.filter(pit => pit.contributes())
   if report.shortfall(deposit, contributing.size) is some(short) { return :needs_pits(short) }
 
   found = refit(report.inputs_of(deposit, contributing))
-  thinnest = contributing.map(pit => pit.thickness_mm).min() else panic("it has enough pits")
+  var checks = check_each(deposit, pits, found)
+  checks.sort_by(check => (check.score is none, -(check.score else 0), check.pit.value.id.value))
+  :checked(Checked { checked_at: found.checked_at, pits: checks })
+}
 
+fn check_each(deposit: Deposit, pits: [SavedPit], found: Refits) -> List<Check> {
+  proved require found.inputs.vent == deposit.vent,
+    found.inputs.required_pits == deposit.required_pits,
+    identical(found.inputs.samples, samples_of(pits))
+
+  claim result.size == pits.size
+  claim every i, check in result { is_check_of(check, deposit, pits, i) }
+
+  thinnest =
+    found.inputs.samples.map(sample => sample.thickness_mm).min() else panic("it has enough pits")
   var checks = List<Check>(), at = 0  // `at` counts the contributing pits, as the refits do.
-  for pit in pits {
+  for i, pit in pits {
+    invariant at == samples_of(pits[..i]).size and checks.size == i
+
+    invariant every j, check in checks { is_check_of(check, deposit, pits, j) }
+
+    proof leaving_out(pits, i)
     without = if pit.contributes() { found.without.get(at) } else { none }
     checks.push(check_pit(pit, deposit.vent, found.whole, without, thinnest))
     if pit.contributes() { at += 1 }
   }
 
-  checks.sort_by(check => (check.score is none, -(check.score else 0), check.pit.value.id.value))
-  :checked(Checked { checked_at: found.checked_at, pits: checks })
+  checks
 }
 
 // `without` is the fit to the other pits, if this one was tried.
@@ -88,4 +126,67 @@ fn is_suspect(pit: SavedPit, score: Score?, fitted_mm: Thickness?, thinnest: Thi
   if pit.is_aside() { return false }
   if pit.thickness_mm == 0 { return fitted_mm is not some(shown) or shown > thinnest }
   score is some(shown) and shown > highest_usual_score
+}
+
+// ## What the claims mean
+
+spec fn is_usable(pit: SavedPit) -> Bool { pit.thickness_mm > 0 and pit.aside_reason is none }
+
+spec fn samples_of(pits: [SavedPit]) -> [Sample] {
+  pits
+    .filter(pit => is_usable(pit))
+    .map(pit => Sample { position: pit.position, thickness_mm: pit.thickness_mm })
+}
+
+spec fn is_in_order(first: Check, second: Check) -> Bool {
+  if first.score == second.score { return first.pit.value.id.value <= second.pit.value.id.value }
+  first.score is some(higher) and (second.score is not some(lower) or higher > lower)
+}
+
+// The samples that the fits would use if the pit at this place were set aside.
+spec fn samples_without(pits: [SavedPit], place: Int) -> [Sample] {
+  require 0 <= place < pits.size
+
+  samples_of(pits[..place] + pits[place + 1..])
+}
+
+spec fn disagrees(check: Check, samples: [Sample]) -> Bool {
+  (check.score is some(score) and score > 4.0)
+    or check.pit.value.thickness_mm == 0 and any sample in samples {
+      check.fitted_mm is not some(fitted_mm) or fitted_mm > sample.thickness_mm
+    }
+}
+
+// The check is of the pit at this place, and its numbers are from the pits as they are now.
+spec fn is_check_of(check: Check, deposit: Deposit, pits: [SavedPit], place: Int) -> Bool {
+  require 0 <= place < pits.size
+
+  (pit, others) = (pits[place], samples_without(pits, place))
+  whole = thinning.fit(deposit.vent, samples_of(pits))
+  check.pit.value == pit
+    and check.fitted_mm == whole.thickness_at(deposit.vent, pit.position)
+    and check.suspect == (pit.aside_reason is none and disagrees(check, samples_of(pits)))
+    and if check.without is some(shown) {
+      is_usable(pit) and others.size >= deposit.required_pits and {
+        rest = thinning.fit(deposit.vent, others)
+        shown.axis == report.axis_of(rest)
+          and shown.misfit == report.misfit_of(rest)
+          and shown.fitted_mm == rest.thickness_at(deposit.vent, pit.position)
+          and check.score == score_of(whole, rest)
+      }
+    } else {
+      check.score is none and not (is_usable(pit) and deposit.required_pits <= others.size < 200)
+    }
+}
+
+// A contributing pit's place among the samples is the number of those before it.
+proof fn leaving_out(pits: [SavedPit], place: Int) {
+  require 0 <= place < pits.size
+
+  spec samples = samples_of(pits)
+  spec at = samples_of(pits[..place]).size
+  claim samples_of(pits[..place + 1]).size == at + if is_usable(pits[place]) { 1 } else { 0 }
+  claim if is_usable(pits[place]) {
+    at < samples.size and identical(samples_without(pits, place), samples[..at] + samples[at + 1..])
+  }
 }

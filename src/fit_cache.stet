@@ -7,10 +7,16 @@
 import error
 import server/http
 import server/slots
+import ./deposits { RequiredPits }
 import ./measures { Position }
 import ./thinning { Sample, Thinning }
 
-pub data Inputs { deposit_id: Int, vent: Position, required_pits: Int, samples: List<Sample> }
+pub data Inputs {
+  deposit_id: Int,
+  vent: Position,
+  required_pits: RequiredPits,
+  samples: List<Sample>,
+}
 
 pub type Fit {
   pub readonly inputs: Inputs,
@@ -42,7 +48,8 @@ fn reuse_or_fit(request: http.Request, inputs: Inputs, asked_at: Moment) -> Fit 
   fit
 }
 
-fn work_out(request: http.Request, inputs: Inputs) -> Fit {
+// This neither looks for a kept fit nor keeps one.
+pub fn work_out(request: http.Request, inputs: Inputs) -> Fit {
   claim if succeeds { result.inputs == inputs }
 
   found = request.compute(() => thinning.fit(inputs.vent, inputs.samples))

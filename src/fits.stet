@@ -4,7 +4,7 @@ import server/http { SignedIn }
 import server/verbs { Verbs }
 import ./checks { Checks }
 import ./deposits
-import ./fit_cache
+import ./fit_cache { Fit, Kept }
 import ./measures { Contours }
 import ./pits
 import ./refits
@@ -61,6 +61,22 @@ fn show_fits(
 }
 
 fn show_checks(caller: SignedIn<Text>, request: http.Request, deposit_id: Int) -> Checks {
+  // The checks are made from the deposit and the pits that this request loaded.
+  claim before checks.make(shown, shown_pits, _) {
+    deposits.load(deposit_id: deposit_id) returned shown
+      and pits.load(deposit_id: deposit_id) returned shown_pits
+  }
+
+  claim if succeeds { checks.make returned result }
+
+  // The cache is told a time before the pits were loaded.
+  claim before pits.load { Clock.now called }
+  claim before refits.get(_, _, at) { Clock.now.calls.size > 0 and Clock.now.calls[0].result == at }
+
+  // They never cost a deposit its kept fit, or take the turn that its readers wait for.
+  claim Kept<Fit>.keep never called
+  claim before fit_cache.in_turn(job, _, _) { job != "fit" }
+
   asked_at = Clock.now()
   (deposit, saved_pits) = db.snapshot(tx => {
     (deposits.load(caller, edit tx, deposit_id), pits.load(caller, edit tx, deposit_id))

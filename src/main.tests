@@ -1134,6 +1134,10 @@ fn ModelDeposit.check(edit self) {
   expect reply.json_at("pits") == "[{expected.map(((_, text)) => copy text).join(",")}]"
 
   samples = contributing.map(pit => pit.sample())
+  if @fitted.last_items(2).any(((earlier, _)) => earlier == samples) {
+    expect count_fits(since) == 0
+  }
+
   expect_reuse(edit @checked, samples, reply.text_at("checked_at"), count_checks(since))
 }
 

@@ -15,6 +15,19 @@ pub type Refits {
   pub readonly without: Map<Int, Thinning>,
   pub readonly checked_at: Moment,
 }
+  claim identical(@whole, thinning.fit(@inputs.vent, @inputs.samples))
+  claim every at, rest in @without {
+    0 <= at < @inputs.samples.size
+      and @inputs.samples.size > @inputs.required_pits
+      and identical(
+        rest,
+        thinning.fit(@inputs.vent, @inputs.samples[..at] + @inputs.samples[at + 1..]),
+      )
+  }
+
+  claim if @inputs.required_pits < @inputs.samples.size <= 200 {
+    every at in 0..@inputs.samples.size { @without.has(at) }
+  }
 
 pub Refits is Reusable {
   fn source(self) -> read Inputs { @inputs }
@@ -22,27 +35,47 @@ pub Refits is Reusable {
 
 // `asked_at` is a time before the inputs were loaded.
 pub fn get(request: http.Request, inputs: Inputs, asked_at: Moment) -> Refits {
+  // They're never stale, and never another deposit's.
+  claim if succeeds { result.inputs == inputs }
+
   fit_cache.in_turn("check", inputs.deposit_id, () => reuse_or_refit(request, inputs, asked_at))
 }
 
 fn reuse_or_refit(request: http.Request, inputs: Inputs, asked_at: Moment) -> Refits {
+  claim if succeeds { result.inputs == inputs }
+
+  // They're reused and kept by the same rules as a fit.
+  claim before http.Request.compute { last Kept<Refits>.find(inputs) returned none }
+  claim if succeeds { Kept<Refits>.keep(result, asked_at, _) called }
+  claim before Kept<Refits>.keep(_, _, now) { last Clock.now returned now }
+
   refits = Kept<Refits>.find(inputs) else work_out(request, inputs)
   Kept<Refits>.keep(refits, asked_at, Clock.now())
   refits
 }
 
 fn work_out(request: http.Request, inputs: Inputs) -> Refits {
+  claim if succeeds { result.inputs == inputs }
+
   // This doesn't call `fit_cache.get`. That would take the turn that the fits' readers wait for,
   // and keeping a new fit could push out one that an undo is about to bring back.
-  whole = Kept<Fit>.find(inputs)?.thinning
-    else request.compute(() => thinning.fit(inputs.vent, inputs.samples))
+  fit = Kept<Fit>.find(inputs) else fit_cache.work_out(request, inputs)
+  whole = fit.thinning
 
   // Each refit is computed by itself, since one `compute` of them all could pass the CPU limit.
   var without = Map<Int, Thinning>()
-  for at in tried(inputs, whole) { without[at] = request.compute(() => fit_without(inputs, at)) }
+  for at in tried(inputs, whole) { without[at] = refit(request, inputs, at) }
 
   Log.line("checked deposit {inputs.deposit_id} with {without.size} refits")
   Refits { inputs, whole, without, checked_at: Clock.now() }
+}
+
+fn refit(request: http.Request, inputs: Inputs, at: Int) -> Thinning {
+  claim if succeeds {
+    identical(result, thinning.fit(inputs.vent, inputs.samples[..at] + inputs.samples[at + 1..]))
+  }
+
+  request.compute(() => fit_without(inputs, at))
 }
 
 fn fit_without(inputs: Inputs, at: Int) -> Thinning {
@@ -51,6 +84,8 @@ fn fit_without(inputs: Inputs, at: Int) -> Thinning {
 
 // Returns the places of the samples to leave out.
 fn tried(inputs: Inputs, whole: Thinning) -> List<Int> {
+  claim every at in result { 0 <= at < inputs.samples.size }
+
   if inputs.samples.size <= inputs.required_pits { return [] }
   places = List.filled_by(inputs.samples.size, at => at)
   if places.size <= max_all_tried { return places }

@@ -1,9 +1,10 @@
+import ./deposits { RequiredPits }
 import ./measures { Millimeters, Position }
 
 const vent = Position { easting_m: 0, northing_m: 0 }
 
 // The pits are all in one place, so a fit has their thicknesses' geometric mean there.
-fn inputs_of(thicknesses: [Int], required_pits: Int = 6) -> Inputs {
+fn inputs_of(thicknesses: [Int], required_pits: RequiredPits = 6) -> Inputs {
   samples = thicknesses.map(mm => Sample { position: vent, thickness_mm: Millimeters(mm) })
   Inputs { deposit_id: 1, vent, required_pits, samples }
 }
