@@ -58,8 +58,8 @@ Rules 8 and 9 hold within the limits that README.md gives for the search and for
   That takes about 50 bytes of memory for each pit, and no deposit is evicted. After a restart, the
   next request works out the same fit again, with a new `fitted_at`.
 - The checks' refits are kept by the same rules, but apart from the fits. That takes as much memory
-  again, and up to 60 KB more for a deposit. Checks use a fit that's kept, but never keep one, so
-  `fitted_at` may be later than `checked_at`.
+  again, and up to about 60 KB more for a deposit. Checks use a fit that's kept, but never keep one,
+  so `fitted_at` may be later than `checked_at`.
 - A request for the fits of a deposit that's being fitted waits for that fit, and one for the checks
   of a deposit that's being checked waits for those. After 20 s it gets 503, and can be sent again.
 - Fits and checks of different deposits share the processors. A request whose work isn't done within
