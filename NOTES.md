@@ -1,9 +1,10 @@
 # Notes
 
 ## Open questions about the spec
-- **Is a pit of zero judged by its `fitted_mm` as it's shown?** Here it is, as a score is. So where
-  the fit has 14.004 mm and the thinnest contributing pit has 14 mm, it isn't suspect. The
-  alternative is to compare before rounding, which the reply couldn't explain.
+- **Is "the same trial twice in a row" counted for each deposit, or for each researcher?** Here it's
+  for each deposit, which keeps its last two trials. So if others try two more vents on it between
+  my requests, mine is fitted again, with the same numbers and a new `fitted_at`. The alternative
+  takes memory for every researcher's last trial of every deposit.
 
 ## Rules that must always hold
 1. The axis bearing is in tenths of a degree, from 0 up to but not including 3600.
@@ -13,8 +14,8 @@
    I'm told exactly how many more it needs.
 5. I never get a stale fit: it comes from the deposit's pits as they are now, and names the ones
    that contributed.
-6. A fit is reused until one of its own deposit's pits changes. Work on another deposit doesn't
-   cost me mine.
+6. A deposit's own fit is reused until one of its pits changes. Neither a trial nor work on another
+   deposit costs me mine.
 7. A pit that I recorded is never lost, counted twice, or changed by work on another pit.
 8. When two directions fit about equally well, the axis takes the one on the pits' side, and its
    error says that it's unsure.
@@ -24,12 +25,17 @@
 11. The checks are never stale: a pit's `without` is exactly what I get by setting it aside.
 12. Asking for checks never changes a pit or costs any deposit its kept fit, and readers of a kept
     fit don't wait for them.
+13. A trial gives exactly the numbers of a deposit that has that vent and the same pits, as they are
+    now.
+14. A trial never changes the vent or the pits that are recorded.
 
 Rules 8 and 9 hold within the limits that README.md gives for the search and for noisy pits.
 
 ## Other rules
 - A deposit requires 6 pits above zero, unless its creator asks for more. It can't require fewer.
 - A pit of zero is kept and listed, but shapes neither the fit nor the pits' side.
+- A pit of zero is judged by its `fitted_mm` as it's shown. So where the fit has 14.004 mm and the
+  thinnest contributing pit has 14 mm, it isn't suspect.
 - Contours that are out of order or repeated are refused, and not sorted.
 - Nothing lists, renames or deletes accounts. To shut someone out, give their account a new token.
 - Everyone with a token reads every deposit, and any volcanologist records or corrects any
@@ -45,6 +51,7 @@ Rules 8 and 9 hold within the limits that README.md gives for the search and for
   contours at most 100.
 - A coordinate is within 20,000 km of its grid's origin, and a thickness is at most 1 km. A number
   with too many places is refused, and not rounded.
+- A trial's coordinate that's sent empty is a bad value, and doesn't count as left out.
 - Two pits may share a position, and each counts.
 - A correction replaces a pit's label, position and thickness. The last one wins, and earlier values
   aren't kept. It can't set a pit aside or bring it back.
@@ -60,7 +67,11 @@ Rules 8 and 9 hold within the limits that README.md gives for the search and for
 - The checks' refits are kept by the same rules, but apart from the fits. That takes as much memory
   again, and up to about 60 KB more for a deposit. Checks use a fit that's kept, but never keep one,
   so `fitted_at` may be later than `checked_at`.
+- Trials are kept by the same rules too, and apart from both, which takes as much memory as the fits.
+  A deposit keeps its last two, whatever their vents. If several are asked for at once, it may keep
+  them all until its next trial.
 - A request for the fits of a deposit that's being fitted waits for that fit, and one for the checks
-  of a deposit that's being checked waits for those. After 20 s it gets 503, and can be sent again.
-- Fits and checks of different deposits share the processors. A request whose work isn't done within
-  a minute gets 503 or 504, and can be sent again.
+  of a deposit that's being checked waits for those. A trial waits only for its deposit's other
+  trials, and only they wait for it. After 20 s a request gets 503, and can be sent again.
+- Fits, trials and checks of different deposits share the processors. A request whose work isn't
+  done within a minute gets 503 or 504, and can be sent again.
