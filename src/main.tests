@@ -534,6 +534,8 @@ test "deposits with the same pits get their own fits, around their own vents" {
 
     (unit_a, unit_b) = (admin().get("/deposits/1/fits"), admin().get("/deposits/2/fits"))
     expect has_bearing(unit_a, 2_700) and has_bearing(unit_b, 900)
+    expect unit_a.json_at("vent") == `{"easting_m":500000,"northing_m":4000000}`
+    expect unit_b.json_at("vent") == `{"easting_m":498200,"northing_m":4000000}`
 
     wait(1m)
     expect admin().get("/deposits/1/fits").body == unit_a.body

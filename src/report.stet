@@ -5,7 +5,7 @@ import ./bearing { Bearing }
 import ./contours { Contour, are_nested, has_no_gap }
 import ./deposits { Deposit }
 import ./fit_cache { Fit, Inputs }
-import ./measures { Contours }
+import ./measures { Contours, Position }
 import ./pits { SavedPit }
 import ./thinning { Sample, Thinning }
 
@@ -14,6 +14,7 @@ pub Report is Json { tag = :member("status") }
 
 pub data Fitted {
   fitted_at: Moment,
+  vent: Position,
   axis: Axis,
   misfit: Misfit,
   contours: List<Contour>,
@@ -64,7 +65,8 @@ pub fn make(
     })
 
     own = thinning.fit(deposit.vent, listed)
-    fitted.axis.bearing_tenths == own.bearing
+    fitted.vent == deposit.vent
+      and fitted.axis.bearing_tenths == own.bearing
       and fitted.axis.bearing_error_tenths == own.bearing_error
       and Misfit.from_float(own.misfit, :half_even) == fitted.misfit
       and fitted.contours == contours.draw(own, deposit.vent, listed, chosen)
@@ -77,6 +79,7 @@ pub fn make(
   Fit { thinning: found, fitted_at, .. } = fit(inputs)
   :fitted(Fitted {
     fitted_at,
+    vent: deposit.vent,
     axis: axis_of(found),
     misfit: misfit_of(found),
     contours: contours.draw(found, deposit.vent, inputs.samples, chosen),
