@@ -1,11 +1,12 @@
 // The routes for a deposit's fits, and for the checks of its pits.
+import error
 import server/db
 import server/http { SignedIn }
 import server/verbs { Verbs }
 import ./checks { Checks }
-import ./deposits
+import ./deposits { Deposit }
 import ./fit_cache { Fit, Kept }
-import ./measures { Contours }
+import ./measures { Contours, Coordinate, Position }
 import ./pits
 import ./refits
 import ./report { Report }
@@ -24,8 +25,23 @@ pub fn add_routes(edit router: http.Router<Text>) {
   })
 }
 
-// With none, the deposit's own contours are drawn.
-data Chosen is http.Query { contours_mm: Contours = [] }
+// The deposit's own contours and vent are used where none are chosen.
+data Chosen {
+  contours_mm: Contours = [],
+  vent_easting_m: Coordinate?,
+  vent_northing_m: Coordinate?,
+}
+
+// An empty coordinate is refused, or a mistaken trial could be answered with the deposit's own fit.
+Chosen is http.Query { null_is_none = false }
+
+fn Chosen.vent(self) -> Position? {
+  if @vent_easting_m is none and @vent_northing_m is none { return none }
+  Position {
+    easting_m: error.check_field("vent_easting_m", @vent_easting_m, "is needed for a trial"),
+    northing_m: error.check_field("vent_northing_m", @vent_northing_m, "is needed for a trial"),
+  }
+}
 
 fn show_fits(
   caller: SignedIn<Text>,
@@ -49,6 +65,7 @@ fn show_fits(
     Clock.now.calls.size > 0 and Clock.now.calls[0].result == at
   }
 
+  chosen_vent = chosen.vent()
   asked_at = Clock.now()
 
   // The snapshot ends before the fit begins, so a slow fit doesn't hold a database connection.
@@ -57,7 +74,14 @@ fn show_fits(
   })
 
   contours_mm = if chosen.contours_mm.is_empty() { deposit.contours_mm } else { chosen.contours_mm }
-  report.make(deposit, saved_pits, contours_mm, inputs => fit_cache.get(request, inputs, asked_at))
+  vent = chosen_vent else deposit.vent
+  report.make(Deposit { ..deposit, vent }, saved_pits, contours_mm, inputs => {
+    if vent == deposit.vent {
+      fit_cache.get(request, inputs, asked_at)
+    } else {
+      fit_cache.work_out(request, inputs)
+    }
+  })
 }
 
 fn show_checks(caller: SignedIn<Text>, request: http.Request, deposit_id: Int) -> Checks {
