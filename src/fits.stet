@@ -10,6 +10,7 @@ import ./measures { Contours, Coordinate, Position }
 import ./pits
 import ./refits
 import ./report { Report }
+import ./trials
 
 pub fn add_routes(edit router: http.Router<Text>) {
   // A large fit takes a second of CPU time. With a time limit of its own, the route isn't held to a
@@ -79,7 +80,7 @@ fn show_fits(
     if vent == deposit.vent {
       fit_cache.get(request, inputs, asked_at)
     } else {
-      fit_cache.work_out(request, inputs)
+      trials.get(request, inputs, asked_at)
     }
   })
 }

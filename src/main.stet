@@ -17,6 +17,7 @@ import ./fits
 import ./pits
 import ./refits { Refits }
 import ./survey
+import ./trials { Trial }
 
 // Only these write to the database, so a pit can't change except under its deposit's lock.
 claim never uses Db.write except [
@@ -55,7 +56,7 @@ fn main() {
   opened.migrate<database.Migrations>()
 
   // Up to four cores serve requests. They share what's created above.
-  with Kept = KeptFits.new<Fit>(), Kept = KeptFits.new<Refits>() {
+  with Kept = KeptFits.new<Fit>(), Kept = KeptFits.new<Refits>(), Kept = KeptFits.new<Trial>() {
     cores.each(config.core_count(port), _ => {
       with Db = opened {
         http.serve(

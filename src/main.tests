@@ -1081,6 +1081,90 @@ test "a trial needs both coordinates, as whole meters in range" {
   })
 }
 
+test "a trial is reused with other contours" {
+  with_server(() => {
+    (path, since) = (trial_of(add_survey(twelve_pits), 0, -1_500), checkpoint())
+    first = admin().get(path)
+    expect has_bearing(first, 834) and first.json_at("misfit") == "0.414"
+
+    wait(1m)
+    second = admin().get("{path}&contours_mm=50")
+    expect second.text_at("fitted_at") == first.text_at("fitted_at") and count_fits(since) == 1
+    expect second.int_at("contours.size") == 1
+    expect is_near(second, "contours.0.ellipse.semi_major_m", 10_942.0)
+  })
+}
+
+test "a trial is fitted again when a pit is set aside" {
+  with_server(() => {
+    deposit = add_survey(twelve_pits)
+    before = admin().get(trial_of(deposit, 0, 2_000))
+
+    wait(1m)
+    aside = set_aside("{deposit}/pits/6")
+    after = admin().get(trial_of(deposit, 0, 2_000))
+    expect after.text_at("fitted_at") > before.text_at("fitted_at")
+    expect after.int_at("contributing_pits.size") == 11 and after.json_at("misfit") == "0.478"
+    expect after.json_at("pits_aside") == "[{aside.body}]"
+  })
+}
+
+test "trials cost a deposit neither its fit nor its checks, and another not even its trial" {
+  with_server(() => {
+    (unit_a, unit_b) = (add_survey(twelve_pits), add_survey(twelve_pits, name: "Unit B"))
+    paths: List<Text> = ["{unit_a}/fits", "{unit_a}/checks", trial_of(unit_b, 0, 1_000)]
+    before = paths.map(path => copy admin().get(path).body)
+    for northing_m in 1_000..=5_000 by 1_000 {
+      wait(1m)
+      expect admin().get(trial_of(unit_a, 0, northing_m)).status() == 200
+    }
+
+    expect paths.map(path => copy admin().get(path).body) == before
+  })
+}
+
+test "the checks use the deposit's own vent, whatever is tried or sent" {
+  with_server(() => {
+    deposit = add_survey(mistyped_pits())
+    expect admin().get(trial_of(deposit, 0, 2_000)).status() == 200
+    checks = admin().get("{deposit}/checks?vent_easting_m=0&vent_northing_m=2000")
+    expect column(checks, "fitted_mm")[..2] == ["77.99", "320.98"]
+  })
+}
+
+test "readers who try vents at once each get their own, from the old pits or the new" {
+  with_server(() => {
+    deposit = add_deposit("Unit A")
+    pit = "{deposit}/pits/{dig(deposit)[2]}"
+    vents = [0, 300, 300, 600].map(north_m => Position {
+      ..usual_vent,
+      northing_m: usual_vent.northing_m + north_m,
+    })
+
+    (_, replies) = simulate(
+      only: [],
+      () => tasks.all(
+        () => set_aside(pit),
+        () => tasks.map_index(vents.size, i => {
+          admin().get(trial_of(deposit, vents[i].easting_m, vents[i].northing_m))
+        }),
+      ),
+    )
+
+    for i, reply in replies {
+      samples = json.decode<List<pits.SavedPit>>(reply.json_at("contributing_pits"))
+        .map(saved => Sample { position: saved.position, thickness_mm: saved.thickness_mm })
+      fresh = contours.draw(thinning.fit(vents[i], samples), vents[i], samples, [100, 10])
+      expect reply.json_at("vent") == json.encode(vents[i])
+      expect reply.json_at("contours") == json.encode(fresh)
+    }
+
+    // Those who tried the same vent on the same pits shared one fit.
+    expect replies[1].json_at("pits_aside") != replies[2].json_at("pits_aside")
+      or replies[1].body == replies[2].body
+  })
+}
+
 // ## A plain model of two deposits
 
 type Unit = first | second
@@ -1316,6 +1400,7 @@ test "a reader waits 20 s for a deposit that's being fitted, and nobody else wai
     (unit_a, unit_b) = (add_deposit("Unit A"), add_deposit("Unit B"))
     _ = (dig(unit_a), dig(unit_b))
     expect admin().get("{unit_b}/fits").status() == 200
+    expect admin().get(trial_of(unit_a, 0, 0)).status() == 200
     expect Clock.monotonic() - began < 1s
 
     patient = admin().with_timeout(1m)
@@ -1339,6 +1424,26 @@ test "only the readers of a deposit's checks wait for them, and for 20 s" {
     expect patient.get("{unit_a}/checks").status() == status
     expect waited <= Clock.monotonic() - began < waited + 1s
     expect patient.get("{unit_a}/checks").text_at("status") == "checked"
+  })
+}
+
+test "only a deposit's other trials wait for one, and for 20 s" {
+  (trial_time, status, waited) = each((19s, 200, 19s), (25s, 503, 20s))
+  began = Clock.monotonic()
+  test_db.run(() => serve_with_slow_fit(trial_time, "trial"), database.Migrations.steps, () => {
+    (unit_a, unit_b) = (add_deposit("Unit A"), add_deposit("Unit B"))
+    _ = (dig(unit_a), dig(unit_b))
+    own_vent = trial_of(unit_a, usual_vent.easting_m, usual_vent.northing_m)
+    for path in ["{unit_a}/fits", own_vent, "{unit_a}/checks", trial_of(unit_b, 0, 0)] {
+      expect admin().get(path).status() == 200
+    }
+
+    expect Clock.monotonic() - began < 1s
+
+    patient = admin().with_timeout(1m)
+    expect patient.get(trial_of(unit_a, 0, 0)).status() == status
+    expect waited <= Clock.monotonic() - began < waited + 1s
+    expect patient.get(trial_of(unit_a, 0, 0)).text_at("status") == "fitted"
   })
 }
 

@@ -1,0 +1,21 @@
+// Reuses the fits around vents other than a deposit's own. They have their own turn and are kept
+// apart, so trying any number of vents doesn't hold up the deposit's own fit, or push it out.
+import server/http
+import ./fit_cache { Fit, Inputs, Kept, Reusable }
+
+pub data Trial { fit: Fit }
+
+pub Trial is Reusable {
+  fn source(self) -> read Inputs { @fit.inputs }
+}
+
+// `asked_at` is a time before the inputs were loaded.
+pub fn get(request: http.Request, inputs: Inputs, asked_at: Moment) -> Fit {
+  fit_cache.in_turn("trial", inputs.deposit_id, () => reuse_or_fit(request, inputs, asked_at)).fit
+}
+
+fn reuse_or_fit(request: http.Request, inputs: Inputs, asked_at: Moment) -> Trial {
+  trial = Kept<Trial>.find(inputs) else Trial { fit: fit_cache.work_out(request, inputs) }
+  Kept<Trial>.keep(trial, asked_at, Clock.now())
+  trial
+}
