@@ -1171,6 +1171,14 @@ type Unit = first | second
 type Place = Int where 0 <= it < 8   // in `westward_pits`
 type Depth = Int where 0 <= it <= 2  // in tens of millimeters
 
+// A deposit's own vent is at the origin.
+table Site | vent: Position {
+  own      | origin
+  east     | Position { easting_m: 300, northing_m: 0 }
+  north    | Position { easting_m: 0, northing_m: 300 }
+  far      | Position { easting_m: -20_000_000, northing_m: 20_000_000 }
+}
+
 type Action =
   | record(Unit, Place, Depth)
   | relabel(Unit, Place)
@@ -1178,20 +1186,26 @@ type Action =
   | bring_back(Unit, Place)
   | remove(Unit, Place)
   | ask(Unit)
+  | try_vents(Unit, Sites)
   | check(Unit)
   | restart
 
+type Sites = List<Site> where it.size <= 4
 type Actions = List<Action> where it.size <= 12
 
 data ModelPit { id: Int, place: Place, label: Text, thickness_mm: Thickness, reason: Text? = none }
 
-// `fitted` has the samples behind each fit since the server started, and its `fitted_at`, in the
-// order that they were last asked for. `checked` has the same for the checks.
+data Basis { vent: Position, samples: List<Sample> }
+
+// `fitted` has the basis of each of its own fits since the server started, and its `fitted_at`, in
+// the order that they were last asked for. `tried` and `checked` have the same for the trials and
+// the checks.
 data ModelDeposit {
   path: Text,
   pits: List<ModelPit> = [],
-  fitted: List<(List<Sample>, Text)> = [],
-  checked: List<(List<Sample>, Text)> = [],
+  fitted: List<(Basis, Text)> = [],
+  tried: List<(Basis, Text)> = [],
+  checked: List<(Basis, Text)> = [],
 }
 
 fn ModelPit.body(self) -> Text {
@@ -1223,11 +1237,19 @@ fn ModelDeposit.record(edit self, place: Place, thickness_mm: Thickness) {
   }
 }
 
-fn ModelDeposit.ask(edit self) {
+fn ModelDeposit.ask(edit self, chosen: Position? = none) {
+  expect admin().get(@path).json_at("vent") == json.encode(origin)
   expect admin().get("{@path}/pits").json_at("items") == listing(@pits)
 
   since = checkpoint()
-  reply = admin().get("{@path}/fits")
+  vent = chosen else origin
+  path = if chosen is none {
+    "{@path}/fits"
+  } else {
+    trial_of(@path, vent.easting_m, vent.northing_m)
+  }
+
+  reply = admin().get(path)
   contributing = @pits.filter(pit => pit.thickness_mm != 0 and pit.reason is none)
   if contributing.size < 6 {
     expect reply.int_at("more_pits_needed") == 6 - contributing.size and count_fits(since) == 0
@@ -1235,24 +1257,27 @@ fn ModelDeposit.ask(edit self) {
   }
 
   samples = contributing.map(pit => pit.sample())
-  fresh = thinning.fit(origin, samples)
+  fresh = thinning.fit(vent, samples)
+  expect reply.json_at("vent") == json.encode(vent)
   expect reply.json_at("contributing_pits") == listing(contributing)
   expect reply.json_at("pits_aside") == listing(@pits.filter(pit => pit.reason is not none))
   expect reply.int_at("axis.bearing_tenths") == fresh.bearing
-  expect reply.json_at("contours") == json.encode(contours.draw(fresh, origin, samples, [100, 10]))
-  expect_reuse(edit @fitted, samples, reply.text_at("fitted_at"), count_fits(since))
+  expect reply.json_at("contours") == json.encode(contours.draw(fresh, vent, samples, [100, 10]))
+
+  edit given = if vent == origin { @fitted } else { @tried }
+  expect_reuse(edit given, Basis { vent, samples }, reply.text_at("fitted_at"), count_fits(since))
 }
 
 // The reply has the time `at`, and the server worked it out `count` times.
-fn expect_reuse(edit given: List<(List<Sample>, Text)>, samples: [Sample], at: Str, count: Int) {
-  if given.last_items(2).first_where(((earlier, _)) => earlier == samples) is some((_, first_at)) {
+fn expect_reuse(edit given: List<(Basis, Text)>, basis: Basis, at: Str, count: Int) {
+  if given.last_items(2).first_where(((earlier, _)) => earlier == basis) is some((_, first_at)) {
     expect count == 0 and at == first_at
   } else {
     expect count == 1
   }
 
-  given.retain(((earlier, _)) => earlier != samples)
-  given.push((copy samples, copy at))
+  given.retain(((earlier, _)) => earlier != basis)
+  given.push((copy basis, copy at))
 }
 
 fn shown_mm(found: thinning.Thinning, pit: ModelPit) -> Text {
@@ -1302,15 +1327,13 @@ fn ModelDeposit.check(edit self) {
   expected = @pits.map(pit => pit.check(contributing)).sorted_by(((tenths, _)) => -tenths)
   expect reply.json_at("pits") == "[{expected.map(((_, text)) => copy text).join(",")}]"
 
-  samples = contributing.map(pit => pit.sample())
-  if @fitted.last_items(2).any(((earlier, _)) => earlier == samples) {
-    expect count_fits(since) == 0
-  }
+  basis = Basis { vent: origin, samples: contributing.map(pit => pit.sample()) }
+  if @fitted.last_items(2).any(((earlier, _)) => earlier == basis) { expect count_fits(since) == 0 }
 
-  expect_reuse(edit @checked, samples, reply.text_at("checked_at"), count_checks(since))
+  expect_reuse(edit @checked, basis, reply.text_at("checked_at"), count_checks(since))
 }
 
-test "the server agrees with the model on its pits, its fits, its checks and when it refits" (
+test "the server agrees with the model on its pits, fits, trials and checks, and when it refits" (
   actions: Actions,
 ) {
   set_time_limit(120s)
@@ -1358,12 +1381,14 @@ test "the server agrees with the model on its pits, its fits, its checks and whe
           deposit.pits.remove(at)
         }
         :ask(unit) => model[Int(unit)].ask()
+        :try_vents(unit, sites) => for site in sites { model[Int(unit)].ask(site.vent) }
         :check(unit) => model[Int(unit)].check()
         :restart => {
           kill()
           start([])
           for edit deposit in model {
             deposit.fitted.clear()
+            deposit.tried.clear()
             deposit.checked.clear()
           }
         }
@@ -1372,6 +1397,7 @@ test "the server agrees with the model on its pits, its fits, its checks and whe
 
     for edit deposit in model {
       deposit.check()
+      deposit.ask(Site.east.vent)
       deposit.ask()
     }
   })
