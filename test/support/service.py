@@ -11,6 +11,7 @@ from contextlib import contextmanager
 
 TOKEN = "the-admin-token-for-this-script"
 PORTS = [int(os.environ["PORT"]), int(os.environ["PORT"]) + 1]
+ORIGIN = {"easting_m": 0, "northing_m": 0}
 BEARING = math.radians(123.4)
 CONTOURS = [15 * i for i in range(100, 0, -1)]
 
@@ -80,9 +81,8 @@ def make_pit(number, turns=(0, math.tau)):
     }
 
 
-def add_deposit(name, pits):
+def add_deposit(name, pits, vent=ORIGIN):
     """Returns its path. The pits go straight into the database, which is much quicker."""
-    vent = {"easting_m": 0, "northing_m": 0}
     deposit_id = ok(0, "POST", "/deposits", {"name": name, "vent": vent, "contours_mm": CONTOURS})["id"]
     rows = "".join(
         "{}\t{label}\t{position[easting_m]}\t{position[northing_m]}\t{thickness_mm}\n".format(deposit_id, **pit)
