@@ -1,6 +1,6 @@
 // The routes for a deposit's fits, and for the checks of its pits.
 import error
-import server/db
+import server/db { Db }
 import server/http { SignedIn }
 import server/verbs { Verbs }
 import ./checks { Checks }
@@ -50,21 +50,38 @@ fn show_fits(
   deposit_id: Int,
   chosen: Chosen,
 ) -> Report {
-  // The report is made from the deposit and the pits that this request loaded.
+  // The report is made from the deposit and the pits that this request loaded. A trial differs only
+  // in its vent.
   claim before report.make(shown, shown_pits, shown_contours, _) {
-    deposits.load(deposit_id: deposit_id) returned shown
+    last deposits.load(deposit_id: deposit_id) returned recorded
+      and shown == Deposit { ..recorded, vent: shown.vent }
+      and shown.vent.easting_m == (chosen.vent_easting_m else recorded.vent.easting_m)
+      and shown.vent.northing_m == (chosen.vent_northing_m else recorded.vent.northing_m)
       and pits.load(deposit_id: deposit_id) returned shown_pits
       and shown_contours
         == if chosen.contours_mm.size > 0 { chosen.contours_mm } else { shown.contours_mm }
   }
 
   claim if succeeds { report.make returned result }
+  claim if (chosen.vent_easting_m is none) != (chosen.vent_northing_m is none) { fails }
+
+  // A trial is never recorded, or taken for the deposit's own fit. Its own vent is never a trial.
+  claim never uses Db.write
+  claim before fit_cache.get(_, inputs, _) {
+    last deposits.load returned recorded and inputs.vent == recorded.vent
+  }
+
+  claim before trials.get(_, inputs, _) {
+    last deposits.load returned recorded and inputs.vent != recorded.vent
+  }
 
   // The cache is told a time before the pits were loaded.
   claim before pits.load { Clock.now called }
   claim before fit_cache.get(_, _, at) {
     Clock.now.calls.size > 0 and Clock.now.calls[0].result == at
   }
+
+  claim before trials.get(_, _, at) { Clock.now.calls.size > 0 and Clock.now.calls[0].result == at }
 
   chosen_vent = chosen.vent()
   asked_at = Clock.now()
