@@ -46,3 +46,55 @@ and `0.5a sin t` north, with `2000 exp(-a / 4000)` mm. Pit 100 is at (516532, 44
 Two more gaps behaved as README.md warns. Six surveys dug only upwind all came out reversed, each with
 an error of over 1500. A vent that was 2 km out had a lower misfit than the true one in 99 of 2,500
 surveys of 8 to 30 pits.
+
+## 2027-01-07, of 0578d8f (a second look at the same code)
+**No bug found.** Five more gaps are listed below, and the first is the one most worth deciding.
+
+### What I tried
+I looked where the last review didn't, on the release build with Postgres.
+- 2,492 surveys of 6 to 30 pits, each also shuffled, turned, mirrored and moved to UTM coordinates.
+  None of those moved the axis on the ground by over half a degree. I checked the choice of side and
+  the bearing's error against a separate search from 150 starts.
+- 3,000 roads across the plume, and about 6,000 surveys of tiny, huge, narrow, round, flat and steep
+  deposits, or with pits in a line or at one or two spots. I compared ellipses with the true ones.
+- 2,809 pits really set aside and brought back. Each `without` was exact, and each fit came back. The
+  ellipses and their centers agreed with the checks' `fitted_mm`.
+- 1,500 surveys with one slip: a thickness out by a factor of 10 or 100, swapped coordinates, a
+  northing's sign, or a position of (0, 0). With 30 pits it was always first and suspect. With 7, a
+  wrong thickness was suspect in 118 of 190, and first in 174.
+- An upgrade from 9963063, with a retry across it, and a backup restored under a running server,
+  with a deposit's id then used again. The current build lost no pit and gave no stale fit.
+- 5,000 pits with the longest labels and reasons, 200 readers waiting for one deposit's checks (its
+  kept fit took 2 s once, as they were answered, and otherwise 20 ms), and 4,000 trials, over which
+  memory stayed under 20 MB.
+- Paging while deposits were added, odd ids, and one idempotency key on two accounts and two deposits.
+
+### For the owner to decide
+Each vent is at (0, 0), and pits are (meters east, meters north, millimeters).
+
+1. **One road across the plume can come out reversed, with a small error.** These pits are from a
+   deposit whose axis is 900, and are about 25% off: (5100, -5800, 1.9), (5100, -4300, 22),
+   (5100, -4000, 25), (5000, -3000, 150), (5000, -2200, 270), (5000, -300, 970), (5000, -100, 970),
+   (4900, 4000, 34), (4900, 4800, 12) and (4900, 6800, 1). The axis is 2805 with an error of 58, and
+   the 10 mm ellipse runs 159 km west, where nothing was dug. That follows the rule, since the best
+   eastward fit is worse by 4.5 times the scatter's square. Of 1,554 such roads, 15 were reversed with
+   an error of about 30 degrees or less, and 7 with under 10. With pits 10% off, none of 1,446 was.
+   README.md only tells of reversals in surveys that were dug upwind. Should an axis that points away
+   from every pit always get a wide error?
+2. **Nothing says when an ellipse's size is unsure.** Take twelve pits 10 km from the vent, at bearings
+   of 0, 30, 60 degrees and so on, with 1.82, 16.07, 159.19, 459.58, 159.19, 16.07, 1.82, 0.52, 0.42,
+   0.48, 0.42 and 0.52 mm. They have no noise, and the true 10 mm ellipse has semi-axes of 21,193 and
+   10,597 m. The reply has 28,571 and 11,914, which is 52% more area. Yet it's `interpolated`, the
+   bearing's error is 12 and the misfit is 0.006. Pits at one distance hardly settle the thinning.
+   Without noise, the worst ring's area was out by a factor of 9, and the worst pair of roads' by 3.
+   Volumes come from these areas, so should they have an error too?
+3. **With few pits, the bearing's error can miss a direction that's as good.** Take (102, 324, 3012.65),
+   (404, -1960, 1241.95), (2415, -6683, 16), (37, 153, 1507.56), (-587, 5057, 259.9),
+   (-4105, 14700, 15.94) and (-4213, 18288, 1.08). The axis is 3447 with an error of 28 and a misfit of
+   0.225, but a fit at 2606 has a misfit of 0.226. Such a fit lay over 10 degrees past the error in 22
+   of the 2,492 surveys, and in 7 of those the error was under 30 degrees. Rule 8 allows for a missed
+   fit, but README.md's rates don't cover this case.
+4. **A client that gives up loses the checks' work so far.** The checks of 5,000 pits in a line took
+   7 s. Eight tries in a row with a 5 s timeout all failed, and the next still took 7 s.
+5. **An older copy ignores that a pit is aside.** A build of 9963063 that shared the upgraded database
+   kept answering, with that pit in its fit. It matters only during an upgrade or after going back.
