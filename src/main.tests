@@ -477,6 +477,66 @@ test "pits that are mostly upwind, but clear, give the direction that they show"
   })
 }
 
+// These cross a deposit that was blown east, and are about 25% off. They fit a west wind best.
+const road_pits: List<Measured> = [
+  (5_100, -5_800, "1.9"),
+  (5_100, -4_300, "22"),
+  (5_100, -4_000, "25"),
+  (5_000, -3_000, "150"),
+  (5_000, -2_200, "270"),
+  (5_000, -300, "970"),
+  (5_000, -100, "970"),
+  (4_900, 4_000, "34"),
+  (4_900, 4_800, "12"),
+  (4_900, 6_800, "1"),
+]
+
+test "an axis that points away from a road is unsure, in a trial too" {
+  with_server(() => {
+    fits = admin().get("{add_survey(road_pits)}/fits")
+    expect has_bearing(fits, 2_805) and fits.json_at("misfit") == "0.107"
+    expect fits.int_at("axis.bearing_error_tenths") == 1_800
+
+    // The same places on the map, given from a vent on the road's other side.
+    moved = road_pits.map(((east_m, north_m, thickness)) => (east_m - 9_000, north_m, thickness))
+    other = add_survey(moved, Position { easting_m: 9_000, northing_m: 0 }, "Unit B")
+    expect have_same_numbers(admin().get(trial_of(other, 0, 0)), fits)
+  })
+}
+
+test "so is one that points away from another road" {
+  measured: List<Measured> = [
+    (3_400, -11_100, "1.4"),
+    (3_500, -5_700, "95"),
+    (3_600, -700, "960"),
+    (3_600, 900, "800"),
+    (3_700, 3_400, "210"),
+    (3_800, 3_500, "110"),
+    (3_900, 7_100, "23"),
+    (3_900, 8_800, "7.3"),
+    (3_900, 9_600, "4.7"),
+    (4_000, 11_700, "1.3"),
+  ]
+  with_server(() => {
+    fits = admin().get("{add_survey(measured)}/fits")
+    expect has_bearing(fits, 2_979) and fits.int_at("axis.bearing_error_tenths") == 1_800
+  })
+}
+
+test "a road is one-sided without its one pit across the vent, or with that aside or at zero" {
+  with_server(() => {
+    deposit = add_survey(road_pits + [(-3_000, 0, "70"), (-5_000, 0, "0")])
+    expect admin().get("{deposit}/fits").int_at("axis.bearing_error_tenths") < 100
+
+    checks = admin().get("{deposit}/checks")
+    without = "pits.{column(checks, "id").find("11") else panic("it's listed")}.without"
+    expect checks.int_at("{without}.axis.bearing_error_tenths") == 1_800
+
+    expect set_aside("{deposit}/pits/11").status() == 200
+    expect admin().get("{deposit}/fits").json_at("axis") == checks.json_at("{without}.axis")
+  })
+}
+
 fn count_fits(since: Checkpoint) -> Int {
   since.log_lines().count(line => line.contains("fitted deposit"))
 }
