@@ -12,6 +12,7 @@ import ./direction { Candidate }
 import ./ellipses { Reach, Shape }
 import ./least_squares { Estimate }
 import ./measures { Contours, Millimeters, Position, Thickness, max_distance_m }
+import ./sides
 
 pub data Sample { position: Position, thickness_mm: Thickness }
 
@@ -110,6 +111,11 @@ pub fn fit(vent: Position, samples: [Sample]) -> Thinning {
     and at < found.size
     and result.bearing == found[at].bearing
     and direction.reaches_rivals(result.bearing_error, found, closest, at, scatter)
+
+  // An axis that points away from a one-sided survey never looks sure.
+  claim if sides.have_one_side(vent, samples) and pits_side(vent, samples) is some(toward) {
+    if 900 < (result.bearing - toward).abs() < 2_700 { result.bearing_error == 1_800 }
+  }
 
   scale_m = typical_distance_m(vent, samples)
   points = samples.map(sample => Point(vent, scale_m, sample))
