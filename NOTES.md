@@ -28,6 +28,7 @@
 13. A trial gives exactly the numbers of a deposit that has that vent and the same pits, as they are
     now.
 14. A trial never changes the vent or the pits that are recorded.
+15. An axis that points away from a one-sided survey never looks sure.
 
 Rules 8 and 9 hold within the limits that README.md gives for the search and for noisy pits.
 
@@ -41,7 +42,8 @@ Rules 8 and 9 hold within the limits that README.md gives for the search and for
 - Everyone with a token reads every deposit, and any volcanologist records or corrects any
   deposit's pits.
 - The pits' side and a fit's bearing are each rounded to a tenth of a degree before they're
-  compared. Exactly 90 degrees apart counts as on the pits' side.
+  compared. Exactly 90 degrees apart counts as on the pits' side. Whether a survey is one-sided is
+  exact, so it isn't if two pits are on exactly opposite sides of the vent.
 - The search has a slight pull toward a moderate shape, which counts in finding its closest fit. A
   sum of squared errors leaves that out, both in choosing a fit on the pits' side and in a score.
 - A deposit's name is unique, and so is a pit's label within its deposit. Both are compared exactly,

@@ -2,6 +2,7 @@
 import math { tau }
 
 const full_turn = 3_600
+pub const half_turn = full_turn / 2
 
 // In tenths of a degree.
 pub type Bearing = Int where 0 <= it < full_turn
@@ -23,7 +24,7 @@ fn wrap(angle_tenths: Int) -> Bearing {
 pub fn is_within_right_angle(a: Bearing, b: Bearing) -> Bool {
   claim result == ((a - b).abs() <= 900 or (a - b).abs() >= 2_700)
 
-  wrap(a - b + full_turn / 4) <= full_turn / 2
+  wrap(a - b + full_turn / 4) <= half_turn
 }
 
 // Returns how far apart two bearings are, the short way around.

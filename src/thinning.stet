@@ -144,10 +144,16 @@ pub fn fit(vent: Position, samples: [Sample]) -> Thinning {
   spread = direction.spread(candidates, closest_at, chosen, deviation)
   reported = found[chosen]
 
+  points_away =
+    side is some(toward) and not bearing.is_within_right_angle(bearing_of(reported), toward)
   model = Model.from_unknowns(reported.unknowns)
   Thinning {
     bearing: bearing_of(reported),
-    bearing_error: max(bearing_error(reported, closest, minima, deviation), spread),
+    bearing_error: if points_away and sides.is_one_sided(vent, samples) {
+      bearing.half_turn
+    } else {
+      max(bearing_error(reported, closest, minima, deviation), spread)
+    },
     shape: Shape { offset: thousandths(model.offset), width: thousandths(model.width) },
     misfit: (candidates[chosen].squared_error / F64(points.size)).sqrt(),
     squared_error: candidates[chosen].squared_error,

@@ -348,6 +348,22 @@ test "two pits close to the vent don't settle an upwind survey, and the error sa
   expect tenths_apart(found.bearing, 1_800) <= 10 and found.bearing_error >= 1_700
 }
 
+test "a survey that's dug only upwind keeps the direction that it shows, but is unsure" {
+  found = fit(
+    vent,
+    Truth { degrees: 60.0 }.dig_sector(100.0, 180.0, 400, 0.0, 1) + [sample_at(0.0, 0.0, 2_000.0)],
+  )
+  expect tenths_apart(found.bearing, 600) <= 1 and found.bearing_error == 1_800
+}
+
+test "a one-sided survey can still be sure of an axis that's on its side" {
+  found = fit(
+    vent,
+    Truth { degrees: 60.0 }.dig_sector(0.0, 85.0, 400, 0.0, 1) + [sample_at(0.0, 0.0, 2_000.0)],
+  )
+  expect tenths_apart(found.bearing, 600) <= 1 and found.bearing_error < 50
+}
+
 test "fits on the pits' side are ranked by the pits' errors, without the priors" {
   // With the priors, a crosswind of 910 would beat the true direction.
   samples = any_truth(0, 1).dig_sector(0.0, 11.0, 6, 0.03, 1)
