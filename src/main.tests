@@ -1017,6 +1017,45 @@ test "of over 200 pits ten are tried, and of 200 all are" {
   })
 }
 
+// A fan of 201 pits that was blown east. The one at 100, whose id is 101, belongs 2,546 m south.
+fn fan_with_slip(slip_north_m: Int) -> List<Measured> {
+  var measured: List<Measured> = List.filled_by(201, i => {
+    (reach_m, turn) = (1_000.0 + 95.0 * F64(i), F64(i).sin())
+    (
+      (reach_m * (0.7 + turn.cos())).round().to_int() else panic("it's finite"),
+      (0.5 * reach_m * turn.sin()).round().to_int() else panic("it's finite"),
+      (2_000.0 * (-reach_m / 4_000.0).exp()).to_fixed(2),
+    )
+  })
+
+  expect measured[100].0 == 16_532 and measured[100].1 == -2_546
+  measured[100].1 = slip_north_m
+  measured
+}
+
+const fan_vent = Position { easting_m: 500_000, northing_m: 4_500_000 }
+
+test "of over 200 pits, one that's mistyped far away is found, though the fit bends to it" {
+  set_time_limit(5m)
+  with_server(() => {
+    checks = admin().get("{add_survey(fan_with_slip(4_397_454 - 4_500_000), fan_vent)}/checks")
+    expect suspects(checks) == ["101"] and checks.int_at("pits.0.id") == 101
+    expect checks.json_at("pits.0.score") == "21.7"
+    expect checks.int_at("pits.0.without.axis.bearing_tenths") == 900
+    expect checks.json_at("pits.0.without.misfit") == "0.003"
+    expect column(checks, "score").count(shown => shown != "null") == 15
+    for id in ["183", "193", "196", "199"] { expect column(checks, "id")[..15].has(id) }
+  })
+}
+
+test "so is one with a digit dropped from its northing" {
+  set_time_limit(5m)
+  with_server(() => {
+    checks = admin().get("{add_survey(fan_with_slip(449_745 - 4_500_000), fan_vent)}/checks")
+    expect checks.int_at("pits.0.id") == 101 and suspects(checks).has("101")
+  })
+}
+
 test "checks of other pits don't cost a deposit the fit that it comes back to" {
   with_server(() => {
     deposit = add_survey(twelve_pits)
