@@ -10,6 +10,12 @@ pub type Coordinate = Int where -max_distance_m <= it <= max_distance_m
 // A place on a deposit's map grid, such as its UTM zone.
 pub data Position is Json, Row { easting_m: Coordinate, northing_m: Coordinate }
 
+// In square meters. Unlike the distance, it's exact.
+pub fn Position.squared_distance_to(self, other: Position) -> Int {
+  (east_m, north_m) = (other.easting_m - @easting_m, other.northing_m - @northing_m)
+  east_m * east_m + north_m * north_m
+}
+
 pub type Millimeters = Decimal(2)
 
 // It's zero where a pit was dug and none of the deposit was found.

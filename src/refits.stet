@@ -2,6 +2,7 @@
 // less in its own error than in how much better the rest fit without it.
 import server/http
 import ./fit_cache { Fit, Inputs, Kept, Reusable }
+import ./measures { Position }
 import ./thinning { Sample, Thinning }
 
 // With more samples than this, only the few that the fit misses most are left out.
@@ -28,6 +29,27 @@ pub type Refits {
   claim if @inputs.required_pits < @inputs.samples.size <= 200 {
     every at in 0..@inputs.samples.size { @without.has(at) }
   }
+
+  // However the fit bends, it can't keep the furthest pits from being tried.
+  claim if @inputs.required_pits < @inputs.samples.size {
+    every at in 0..@inputs.samples.size {
+      if is_among_furthest(@inputs.vent, @inputs.samples, at) { @without.has(at) }
+    }
+  }
+
+// Fewer than five samples come before this one, from the furthest to the nearest.
+pub spec fn is_among_furthest(vent: Position, samples: [Sample], at: Int) -> Bool {
+  range_list(0, samples.size).count(other => comes_before(vent, samples, other, at)) < 5
+}
+
+// The samples are in the order of their ids, and a tie goes to the lower.
+spec fn comes_before(vent: Position, samples: [Sample], first: Int, second: Int) -> Bool {
+  0 <= first < samples.size and 0 <= second < samples.size and {
+    further = vent.squared_distance_to(samples[first].position)
+      - vent.squared_distance_to(samples[second].position)
+    further > 0 or further == 0 and first < second
+  }
+}
 
 pub Refits is Reusable {
   fn source(self) -> read Inputs { @inputs }
