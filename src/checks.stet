@@ -175,7 +175,10 @@ spec fn is_check_of(check: Check, deposit: Deposit, pits: [SavedPit], place: Int
           and check.score == score_of(whole, rest)
       }
     } else {
-      check.score is none and not (is_usable(pit) and deposit.required_pits <= others.size < 200)
+      at = samples_of(pits[..place]).size
+      is_due = others.size < 200 or refits.is_among_furthest(deposit.vent, samples_of(pits), at)
+      check.score is none
+        and not (is_usable(pit) and deposit.required_pits <= others.size and is_due)
     }
 }
 

@@ -998,15 +998,21 @@ test "the one pit that settles a fan's direction isn't suspect" {
   })
 }
 
-test "of over 200 pits ten are tried, and of 200 all are" {
+test "of over 200 pits the worst and the furthest are tried, and of 200 all are" {
   set_time_limit(5m)
   with_server(() => {
     deposit =
       add_survey(List.filled_by(204, i => copy twelve_pits[i % 12]) + [(9_000, 40_000, "120")])
     checks = admin().get("{deposit}/checks")
     expect column(checks, "score")
-      == List<Text>.filled(1, "44.4") + List<Text>.filled(9, "1.2") + List<Text>.filled(195, "null")
+      == List<Text>.filled(1, "44.4")
+        + List<Text>.filled(9, "1.2")
+        + List<Text>.filled(4, "0.8")
+        + List<Text>.filled(191, "null")
     expect column(checks, "id")[..10] == ["205"] + List.filled_by(9, i => "{12 * (i + 1)}")
+
+    // The mistyped pit is the furthest, and the copies of P10 tie for next.
+    expect column(checks, "id")[10..14] == ["10", "22", "34", "46"]
     expect suspects(checks) == ["205"] and checks.json_at("pits.0.without.misfit") == "0.057"
     expect checks.int_at("pits.0.without.axis.bearing_tenths") == 907
 

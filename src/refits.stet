@@ -5,9 +5,11 @@ import ./fit_cache { Fit, Inputs, Kept, Reusable }
 import ./measures { Position }
 import ./thinning { Sample, Thinning }
 
-// With more samples than this, only the few that the fit misses most are left out.
+// With more samples than this, only a few are left out: those that the fit misses most, and those
+// furthest from the vent, since the fit bends to a pit that's far out and so hardly misses it.
 const max_all_tried = 200
 const worst_tried = 10
+const furthest_tried = 5
 
 pub type Refits {
   pub readonly inputs: Inputs,
@@ -39,6 +41,7 @@ pub type Refits {
 
 // Fewer than five samples come before this one, from the furthest to the nearest.
 pub spec fn is_among_furthest(vent: Position, samples: [Sample], at: Int) -> Bool {
+  opaque
   range_list(0, samples.size).count(other => comes_before(vent, samples, other, at)) < 5
 }
 
@@ -107,6 +110,11 @@ fn fit_without(inputs: Inputs, at: Int) -> Thinning {
 // Returns the places of the samples to leave out.
 fn tried(inputs: Inputs, whole: Thinning) -> List<Int> {
   claim every at in result { 0 <= at < inputs.samples.size }
+  claim if inputs.required_pits < inputs.samples.size {
+    every at in 0..inputs.samples.size {
+      if is_among_furthest(inputs.vent, inputs.samples, at) { result.has(at) }
+    }
+  }
 
   if inputs.samples.size <= inputs.required_pits { return [] }
   places = List.filled_by(inputs.samples.size, at => at)
@@ -114,5 +122,44 @@ fn tried(inputs: Inputs, whole: Thinning) -> List<Int> {
 
   // The sort is stable and the samples are in the order of their ids, so a tie goes to the lower.
   misses = inputs.samples.map(sample => whole.error_at(inputs.vent, sample).abs())
-  places.sorted_by(at => -misses[at])[..worst_tried]
+  worst = places.sorted_by(at => -misses[at])[..worst_tried]
+  worst + furthest(inputs.vent, inputs.samples).filter(at => not worst.has(at))
+}
+
+// Returns the places of the samples that are furthest from the vent.
+fn furthest(vent: Position, samples: [Sample]) -> List<Int> {
+  require samples.size >= furthest_tried
+
+  claim every at in result { 0 <= at < samples.size }
+  claim every at in 0..samples.size {
+    if is_among_furthest(vent, samples, at) { result.has(at) }
+  }
+
+  places = List.filled_by(samples.size, at => at)
+  prove places == range_list(0, samples.size)
+  ranked = places.sorted_by(at => (-vent.squared_distance_to(samples[at].position), at))
+  prove every at in 0..samples.size {
+    if is_among_furthest(vent, samples, at) { ranked[..furthest_tried].has(at) }
+  } by {
+    first_five(vent, samples, ranked, at)
+  }
+
+  ranked[..furthest_tried]
+}
+
+proof fn first_five(vent: Position, samples: [Sample], ranked: [Int], at: Int) {
+  require samples.size >= 5, 0 <= at < samples.size
+  require is_permutation(ranked, range_list(0, samples.size))
+  require every j in 0..ranked.size, i in 0..j {
+    not comes_before(vent, samples, ranked[j], ranked[i])
+  }
+
+  claim if is_among_furthest(vent, samples, at) { ranked[..5].has(at) }
+
+  if ranked[..5].has(at) { return }
+  prove range_list(0, samples.size)[at] == at
+  prove ranked.has(at)
+  prove every other in ranked[..5] { comes_before(vent, samples, other, at) }
+  count_join(ranked[..5], ranked[5..], other => comes_before(vent, samples, other, at))
+  prove ranked.count(other => comes_before(vent, samples, other, at)) >= 5
 }

@@ -29,7 +29,31 @@ test "over 200, the ten that are missed by the largest factor are tried, and the
   // These are missed by fewer millimeters, and by a larger and a smaller factor.
   thicknesses[200] = 10
   thicknesses[0] = 50
-  expect tried_in(inputs_of(thicknesses)) == [200] + List.filled_by(9, i => 100 + i)
+
+  // They're all as far from the vent, so the first five count as the furthest.
+  expect tried_in(inputs_of(thicknesses))
+    == [200] + List.filled_by(9, i => 100 + i) + [0, 1, 2, 3, 4]
+}
+
+test "so are the five furthest, and nothing takes the place of a pit that's in both groups" {
+  var thicknesses = List.filled(201, 100)
+  for at in 100..110 { thicknesses[at] = 1 }
+
+  // The last four of these are all exactly 5 m out.
+  var inputs = inputs_of(thicknesses)
+  for (at, easting_m, northing_m) in [
+    (80, 4, 2),
+    (105, -6, 0),
+    (150, 0, 7),
+    (20, 3, 4),
+    (30, -4, 3),
+    (40, 0, -5),
+    (50, 5, 0),
+  ] {
+    inputs.samples[at].position = Position { easting_m, northing_m }
+  }
+
+  expect tried_in(inputs).sorted() == [20, 30, 40] + List.filled_by(10, i => 100 + i) + [150]
 }
 
 test "each refit leaves out just its own pit" {

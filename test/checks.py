@@ -13,7 +13,19 @@ from support.service import add_deposit, make_pit, ok, serving
 SPREAD = float(sys.argv[1]) if sys.argv[1:] else math.pi
 
 
-def check(count, tried):
+def due(pits):
+    """The ids of the pits that should be tried. They all contribute, and the vent is the origin."""
+    if len(pits) <= 200:
+        return {pit["id"] for pit in pits}
+
+    def first(count, measure):
+        return {pit["id"] for pit in sorted(pits, key=lambda pit: (-measure(pit), pit["id"]))[:count]}
+
+    worst = first(10, lambda pit: abs(math.log(pit["fitted_mm"] / pit["thickness_mm"])))
+    return worst | first(5, lambda pit: sum(meters**2 for meters in pit["position"].values()))
+
+
+def check(count):
     # The last pit has its thickness typed in micrometers.
     pits = [make_pit(number, turns=(-SPREAD, SPREAD)) for number in range(count)]
     pits[-1]["thickness_mm"] = round(min(pits[-1]["thickness_mm"] * 1000, 1000000))
@@ -35,7 +47,8 @@ def check(count, tried):
     checks = pending.result()
     assert ok(0, "GET", f"{deposit}/checks") == checks
     assert len(checks["pits"]) == count
-    assert sum(pit["score"] is not None for pit in checks["pits"]) == tried
+    tried = {pit["id"] for pit in checks["pits"] if pit["score"] is not None}
+    assert tried == due(checks["pits"]), tried
     worst = checks["pits"][0]
     assert worst["label"] == pits[-1]["label"] and worst["suspect"], worst
 
@@ -50,5 +63,5 @@ def check(count, tried):
 
 
 with serving(copies=2):
-    check(5000, tried=10)
-    check(200, tried=200)
+    check(5000)
+    check(200)
