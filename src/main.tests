@@ -459,20 +459,21 @@ test "a pit with deposit on the vent's other side settles a fan's direction" {
   })
 }
 
+const mostly_upwind_pits: List<Measured> = [
+  (-500, 0, "1100"),
+  (-1_000, 1_000, "400"),
+  (-1_500, -1_500, "180"),
+  (-2_500, 0, "120"),
+  (-3_000, 2_500, "24"),
+  (-4_000, -1_000, "20"),
+  (-500, 4_000, "37"),
+  (-1_000, -5_000, "11"),
+  (3_000, 0, "1100"),
+]
+
 test "pits that are mostly upwind, but clear, give the direction that they show" {
-  measured: List<Measured> = [
-    (-500, 0, "1100"),
-    (-1_000, 1_000, "400"),
-    (-1_500, -1_500, "180"),
-    (-2_500, 0, "120"),
-    (-3_000, 2_500, "24"),
-    (-4_000, -1_000, "20"),
-    (-500, 4_000, "37"),
-    (-1_000, -5_000, "11"),
-    (3_000, 0, "1100"),
-  ]
   with_server(() => {
-    fits = admin().get("{add_survey(measured)}/fits")
+    fits = admin().get("{add_survey(mostly_upwind_pits)}/fits")
     expect has_bearing(fits, 896) and fits.int_at("axis.bearing_error_tenths") == 53
   })
 }
@@ -1267,6 +1268,56 @@ test "readers who try vents at once each get their own, from the old pits or the
     // Those who tried the same vent on the same pits shared one fit.
     expect replies[1].json_at("pits_aside") != replies[2].json_at("pits_aside")
       or replies[1].body == replies[2].body
+  })
+}
+
+// ## Contours that run past the pits
+
+fn kinds(fits: Reply) -> List<Text> {
+  List.filled_by(fits.int_at("contours.size"), i => fits.text_at("contours.{i}.kind"))
+}
+
+test "a ring's contours are extrapolated where they reach over twice as far as it" {
+  thicknesses: List<Text> = [
+    "1.82", "16.07", "159.19", "459.58", "159.19", "16.07", "1.82", "0.52", "0.42", "0.48", "0.42",
+    "0.52",
+  ]
+  sines = [0, 5_000, 8_660, 10_000, 8_660, 5_000, 0, -5_000, -8_660, -10_000, -8_660, -5_000]
+  ring = List.filled_by(12, i => (sines[i], sines[(i + 3) % 12], thicknesses[i]))
+  with_server(() => {
+    fits = admin().get("{add_survey(ring)}/fits?contours_mm=400&contours_mm=100&contours_mm=10")
+    expect kinds(fits) == ["interpolated", "extrapolated", "extrapolated"]
+    for i, length_m in [6_434.0, 14_786.0, 28_571.0] {
+      expect is_near(fits, "contours.{i}.ellipse.semi_major_m", length_m)
+    }
+  })
+}
+
+test "a road's contours run past it, and are extrapolated" {
+  with_server(() => {
+    expect kinds(admin().get("{add_survey(road_pits)}/fits")) == ["extrapolated", "extrapolated"]
+  })
+}
+
+test "a far pit that's zero or aside doesn't make a contour interpolated" {
+  with_server(() => {
+    deposit = add_survey(mostly_upwind_pits)
+    before = admin().get("{deposit}/fits")
+    expect before.text_at("contours.0.kind") == "extrapolated"
+
+    expect admin().post("{deposit}/pits", pit_json("bare", 30_000, 0, "0", origin)).status() == 201
+    far = admin().post("{deposit}/pits", pit_json("far", 30_000, 0, "5", origin))
+    expect admin().get("{deposit}/fits").text_at("contours.0.kind") == "interpolated"
+    expect set_aside("{deposit}/pits/{far.int_at("id")}").status() == 200
+    expect have_same_numbers(admin().get("{deposit}/fits"), before)
+  })
+}
+
+test "a good survey is sure of its axis, and of the contour that's among its pits" {
+  with_server(() => {
+    fits = admin().get("{add_survey(twelve_pits)}/fits")
+    expect fits.json_at("axis") == `{"bearing_tenths":907,"bearing_error_tenths":13}`
+    expect fits.json_at("misfit") == "0.057" and kinds(fits) == ["interpolated", "extrapolated"]
   })
 }
 
