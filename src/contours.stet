@@ -32,6 +32,14 @@ pub spec fn has_no_gap(contours: [Contour]) -> Bool {
   }
 }
 
+// The ellipse's downwind end is more than twice as far from the vent as this place is.
+pub spec fn reaches_twice_past(ellipse: Ellipse, vent: Position, place: Position) -> Bool {
+  end_mm = ellipse.center_downwind_m.units + ellipse.semi_major_m.units
+  (east_mm, north_mm) =
+    (1_000 * (place.easting_m - vent.easting_m), 1_000 * (place.northing_m - vent.northing_m))
+  end_mm * end_mm > 4 * (east_mm * east_mm + north_mm * north_mm)
+}
+
 // `fitted` is the fit to these samples, around this vent.
 pub fn draw(
   fitted: Thinning,

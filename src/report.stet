@@ -57,6 +57,17 @@ pub fn make(
       and has_no_gap(listed)
   }
 
+  // An interpolated contour never reaches over twice as far as the pits.
+  claim if succeeds and result is :fitted(fitted) {
+    every contour in fitted.contours {
+      if contour.kind is :interpolated {
+        contour.ellipse is some(ellipse) and any pit in fitted.contributing_pits {
+          not contours.reaches_twice_past(ellipse, fitted.vent, pit.position)
+        }
+      }
+    }
+  }
+
   // All of it comes from one fit, to just the pits that are listed, around this deposit's vent.
   claim if succeeds and result is :fitted(fitted) {
     listed = fitted.contributing_pits.map(pit => Sample {
