@@ -29,6 +29,7 @@
     now.
 14. A trial never changes the vent or the pits that are recorded.
 15. An axis that points away from a one-sided survey never looks sure.
+16. An `interpolated` contour never reaches over twice as far as my pits.
 
 Rules 8 and 9 hold within the limits that README.md gives for the search and for noisy pits.
 

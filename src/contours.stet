@@ -5,8 +5,8 @@ import ./ellipses { Ellipse, Meters, lies_inside }
 import ./measures { Contours, Position, Thickness }
 import ./thinning { Extent, Sample, Thinning }
 
-// An extrapolated contour is thicker or thinner than every pit that contributed. The last two kinds
-// have no ellipse.
+// An extrapolated contour is thicker or thinner than every pit that contributed, or reaches over
+// twice as far from the vent as any. The last two kinds have no ellipse.
 pub type Kind = interpolated | extrapolated | too_thick | too_wide
 
 // An ellipse's center on the map, to the nearest millimeter.
@@ -69,10 +69,11 @@ pub fn draw(
   }
 
   claim every contour in result {
-    if contour.ellipse is not none {
+    if contour.ellipse is some(ellipse) {
       (contour.kind is :extrapolated)
         == ((every sample in samples { contour.thickness_mm > sample.thickness_mm })
-          or (every sample in samples { contour.thickness_mm < sample.thickness_mm }))
+          or (every sample in samples { contour.thickness_mm < sample.thickness_mm })
+          or (every sample in samples { reaches_twice_past(ellipse, vent, sample.position) }))
     }
   }
 
@@ -80,7 +81,12 @@ pub fn draw(
   nested = ellipses.nest(fitted.shape, extents.map(extent => extent.reach()))
   List.filled_by(chosen.size, i => Contour {
     thickness_mm: chosen[i],
-    kind: kind_of(extents[i], is_within(samples, chosen[i])),
+    kind: kind_of(
+      extents[i],
+      is_within(samples, chosen[i])
+        and nested[i] is some(ellipse)
+        and is_dug_halfway(ellipse, vent, samples),
+    ),
     ellipse: nested[i],
     center: nested[i].map(ellipse => center_of(ellipse, vent, fitted.bearing)),
   })
@@ -96,6 +102,16 @@ table kind_of(extent: Extent, is_measured: Bool) -> Kind {
 fn is_within(samples: [Sample], thickness: Thickness) -> Bool {
   samples.any(sample => sample.thickness_mm <= thickness)
     and samples.any(sample => sample.thickness_mm >= thickness)
+}
+
+// Whether some pit is at least half as far from the vent as the ellipse's downwind end.
+fn is_dug_halfway(ellipse: Ellipse, vent: Position, samples: [Sample]) -> Bool {
+  claim result == any sample in samples { not reaches_twice_past(ellipse, vent, sample.position) }
+
+  end_mm = i128((ellipse.center_downwind_m + ellipse.semi_major_m).units)
+  samples.any(sample => {
+    end_mm * end_mm <= 2_000 * 2_000 * i128(vent.squared_distance_to(sample.position))
+  })
 }
 
 // This uses the bearing as it's reported, so that the center is on the reported axis.

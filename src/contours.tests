@@ -36,6 +36,29 @@ test "a contour says when it's beyond what the pits measured" {
   expect drawn[0].ellipse is none and drawn[0].center is none
 }
 
+test "an ellipse may reach exactly twice as far as the furthest pit, and not a millimeter more" {
+  // The furthest pit is 5 m or 25,000 km from the vent.
+  scale = each(1, 5_000_000)
+  from = Position { easting_m: 3 * scale, northing_m: 4 * scale }
+  samples = [from, Position { easting_m: 0, northing_m: 0 }].map(position => Sample {
+    position,
+    thickness_mm: 1,
+  })
+
+  exact = Ellipse {
+    center_downwind_m: Meters(4 * scale),
+    semi_major_m: Meters(6 * scale),
+    semi_minor_m: 1,
+  }
+
+  expect is_dug_halfway(exact, from, samples)
+  expect not is_dug_halfway(
+    Ellipse { ..exact, center_downwind_m: exact.center_downwind_m + 0.001 },
+    from,
+    samples,
+  )
+}
+
 // Walks around the inner ellipse as a map maker would, from its center and the bearing.
 fn is_inside_on_map(inner: Contour, outer: Contour, axis: Bearing) -> Bool {
   (some(small), some(from), some(large), some(to)) =
