@@ -478,6 +478,23 @@ test "pits that are mostly upwind, but clear, give the direction that they show"
   })
 }
 
+test "with seven pits, the error reaches another direction that fits as well" {
+  measured: List<Measured> = [
+    (102, 324, "3012.65"),
+    (404, -1_960, "1241.95"),
+    (2_415, -6_683, "16"),
+    (37, 153, "1507.56"),
+    (-587, 5_057, "259.9"),
+    (-4_105, 14_700, "15.94"),
+    (-4_213, 18_288, "1.08"),
+  ]
+  with_server(() => {
+    fits = admin().get("{add_survey(measured)}/fits")
+    expect has_bearing(fits, 3_447) and fits.json_at("misfit") == "0.225"
+    expect fits.int_at("axis.bearing_error_tenths") >= 835  // The other is at 2606.
+  })
+}
+
 // These cross a deposit that was blown east, and are about 25% off. They fit a west wind best.
 const road_pits: List<Measured> = [
   (5_100, -5_800, "1.9"),
