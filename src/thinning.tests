@@ -257,6 +257,25 @@ test "with noisy pits, the axis is on their side whenever a fit there is about a
   }
 }
 
+// Few noisy pits in a narrow plume leave the most minima. Any search can miss one, so the seeds are
+// fixed and the misses are counted.
+test "with few pits, the error seldom falls short of a direction that's about as good" {
+  set_time_limit(5m)
+  var missed = List<Int>()
+  for seed in 0..400 {
+    truth = Truth { ..any_truth(seed * 9, seed), width: 0.06 + 0.03 * F64(seed % 7) }
+    samples = truth.dig(6 + seed % 3, 0.8, seed)
+    found = fit(vent, samples)
+    falls_short = rivals(samples).any(((toward, excess)) => {
+      excess <= 1.0 and tenths_apart(toward, found.bearing) > found.bearing_error + 100
+    })
+
+    if falls_short { missed.push(seed) }
+  }
+
+  expect missed.size <= 1
+}
+
 test "where the search misses a minimum on the pits' side, the axis is still on that side" {
   samples = any_truth(243, 427).dig_sector(0.0, 45.0, 13, 0.6, 427)
   expect rivals(samples).any(((toward, excess)) => toward == 229 and excess <= 1.0)
