@@ -96,6 +96,10 @@ type Minimum = Estimate<unknown_count>
 // The error can have several minima, so the search starts from this many bearings.
 const start_count = 8
 
+// With up to this many pits, it also starts from more shapes. More pits seldom leave a minimum that
+// only those reach, and take longer to fit.
+const max_few_points = 30
+
 // How hard the search is drawn to a moderate decay and shape. It's enough to keep the answer finite
 // when the pits are all in one spot or one line, and too little to matter when they're spread out.
 const prior_weight = 0.1
@@ -176,7 +180,25 @@ fn search(points: [Point], side: Bearing?) -> List<Minimum> {
     minima.push(descend(descend_at_bearing(narrow, points).unknowns, points))
   }
 
+  // A few pits can also fit a plume that's blown far off the vent, whether it's narrow or wide.
+  if points.size <= max_few_points {
+    for width in [-1.5, 0.5] {  // Widths of 0.07 and 0.74, each with an offset of 0.94.
+      for i in 0..start_count {
+        angle = tau * (F64(i) + 0.5) / F64(start_count)
+        other = descend([angle, mean + 1.0, 0.0, 0.0, 1.5, width], points)
+        if not minima.any(known => repeats(other, known)) { minima.push(other) }
+      }
+    }
+  }
+
   minima
+}
+
+// Whether `other` points the same way and is no better, except by where its search happened to
+// stop. Keeping it would only change the last digits of a fit that's already been found.
+fn repeats(other: Minimum, known: Minimum) -> Bool {
+  bearing.tenths_between(bearing_of(other), bearing_of(known)) <= 1
+    and other.sum_of_squares >= known.sum_of_squares - 1e-4
 }
 
 // Returns a start that's a minimum turned to the pits' side. It's also nearly centered on the vent,

@@ -276,6 +276,12 @@ test "with few pits, the error seldom falls short of a direction that's about as
   expect missed.size <= 1
 }
 
+test "more starts that only find the same fit again add nothing" {
+  samples = Truth { degrees: 60.0 }.dig(max_few_points, 0.2)
+  points = samples.map(sample => Point(vent, typical_distance_m(vent, samples), sample))
+  expect search(points, none).size == start_count
+}
+
 test "where the search misses a minimum on the pits' side, the axis is still on that side" {
   samples = any_truth(243, 427).dig_sector(0.0, 45.0, 13, 0.6, 427)
   expect rivals(samples).any(((toward, excess)) => toward == 229 and excess <= 1.0)
