@@ -1338,6 +1338,32 @@ test "a good survey is sure of its axis, and of the contour that's among its pit
   })
 }
 
+// ## Names in a query
+
+fn refuses_name(reply: Reply, name: Str) -> Bool {
+  reply.status() == 400
+    and reply.text_at("code") == "unknown_name"
+    and reply.text_at("field") == name
+}
+
+test "a misspelled query is refused, once its caller is signed in" {
+  with_server(() => {
+    deposit = add_survey(twelve_pits)
+    for (path, name) in [
+      ("/deposits/1/fits?vent_easting=0&vent_northing=2000", "vent_easting"),
+      ("/deposits/1/fits?contours_mm=50&contour_mm=5", "contour_mm"),
+      ("/deposits/1/checks?vent_easting_m=0&vent_northing_m=2000", "vent_easting_m"),
+      ("/deposits/1/pits?limit=2", "limit"),
+      ("/deposits?limt=1", "limt"),
+    ] {
+      expect refuses_name(admin().get(path), name) and anonymous().get(path).status() == 401
+    }
+
+    expect admin().get("/deposits?limit=1").status() == 200
+    expect admin().get("{trial_of(deposit, 0, 2_000)}&contours_mm=50&contours_mm=5").status() == 200
+  })
+}
+
 // ## A plain model of two deposits
 
 type Unit = first | second
