@@ -2,6 +2,7 @@
 import json
 import keys { FakeKeys }
 import tasks
+import url
 import server/access_test { Customer }
 import server/db { Schema }
 import server/scenarios {
@@ -1361,6 +1362,37 @@ test "a misspelled query is refused, once its caller is signed in" {
 
     expect admin().get("/deposits?limit=1").status() == 200
     expect admin().get("{trial_of(deposit, 0, 2_000)}&contours_mm=50&contours_mm=5").status() == 200
+  })
+}
+
+// Each has a query that it takes, with every name that it knows.
+table Reading | path: Str            | query: Str {
+  list        | "/deposits"          | "limit=1&after="
+  deposit     | "/deposits/1"        | ""
+  pits        | "/deposits/1/pits"   | ""
+  fits        | "/deposits/1/fits"   | "contours_mm=5&vent_easting_m=0&vent_northing_m=9"
+  checks      | "/deposits/1/checks" | ""
+}
+
+type Word = Text where 1 <= it.size <= 20, it.bytes.all(byte => byte is ' '..='~')
+
+test "each read refuses the first name that it doesn't take, even another route's" (drawn: Word) {
+  with_server(() => {
+    _ = add_deposit("Unit A")
+    known =
+      Reading.all.flat_map(reading => url.parse_query(reading.query).map(param => copy param.name))
+    for reading in Reading.all {
+      valid = "{reading.path}?{reading.query}"
+      expect admin().get(valid).status() == 200
+      for name in known + ["deposit_id", "Limit", "contours_mm[]", copy drawn] {
+        if url.find_param(reading.query, name) is not none { continue }
+        sent = name.percent_encode()
+        expect refuses_name(admin().get("{valid}&{sent}=1&also=2"), name)
+        expect refuses_name(admin().get("{reading.path}?{sent}&{reading.query}"), name)
+      }
+
+      expect anonymous().get("{valid}&also=2").status() == 401
+    }
   })
 }
 
