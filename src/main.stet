@@ -15,6 +15,7 @@ import ./deposits
 import ./fit_cache { Fit, Kept, KeptFits }
 import ./fits
 import ./pits
+import ./query_names
 import ./refits { Refits }
 import ./survey
 import ./trials { Trial }
@@ -66,6 +67,7 @@ fn main() {
           request => access.sign_in(request, admin_token),
           http.json_errors,
           add_routes,
+          order: query_names.Strict {},
         )
       }
     })

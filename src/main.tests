@@ -1247,11 +1247,11 @@ test "trials cost a deposit neither its fit nor its checks, and another not even
   })
 }
 
-test "the checks use the deposit's own vent, whatever is tried or sent" {
+test "the checks use the deposit's own vent, whatever is tried" {
   with_server(() => {
     deposit = add_survey(mistyped_pits())
     expect admin().get(trial_of(deposit, 0, 2_000)).status() == 200
-    checks = admin().get("{deposit}/checks?vent_easting_m=0&vent_northing_m=2000")
+    checks = admin().get("{deposit}/checks")
     expect column(checks, "fitted_mm")[..2] == ["77.99", "320.98"]
   })
 }
@@ -1362,6 +1362,22 @@ test "a misspelled query is refused, once its caller is signed in" {
 
     expect admin().get("/deposits?limit=1").status() == 200
     expect admin().get("{trial_of(deposit, 0, 2_000)}&contours_mm=50&contours_mm=5").status() == 200
+  })
+}
+
+test "a name is decoded, and is refused ahead of a bad value or a missing deposit" {
+  with_server(() => {
+    deposit = add_deposit("Unit A")
+    expect admin().get("{deposit}/fits?&contours%5Fmm=5&").status() == 200
+    expect refuses_name(admin().get("{deposit}/fits?vent_easting_m=0&north=9"), "north")
+    expect refuses_name(admin().get("/deposits?limit=0&limt=1"), "limt")
+    expect refuses_name(admin().get("/deposits/99?full=1"), "full")
+    expect admin().call("HEAD", "{deposit}?full=1", "").status() == 400
+    expect with_token("eve", "x".repeat(40)).get("/deposits?limt=1").status() == 401
+
+    // Other routes still ignore their queries.
+    expect admin().post("{deposit}/pits?x=1", pit_json("P1", 0, 0, "5")).status() == 201
+    expect anonymous().get("/healthz?x=1").status() == 200
   })
 }
 
