@@ -1,10 +1,7 @@
 # Notes
 
 ## Open questions about the spec
-- **Is "the same trial twice in a row" counted for each deposit, or for each researcher?** Here it's
-  for each deposit, which keeps its last two trials. So if others try two more vents on it between
-  my requests, mine is fitted again, with the same numbers and a new `fitted_at`. The alternative
-  takes memory for every researcher's last trial of every deposit.
+None.
 
 ## Rules that must always hold
 1. The axis bearing is in tenths of a degree, from 0 up to but not including 3600.
