@@ -136,7 +136,6 @@ fn furthest(vent: Position, samples: [Sample]) -> List<Int> {
   }
 
   places = List.filled_by(samples.size, at => at)
-  prove places == range_list(0, samples.size)
   ranked = places.sorted_by(at => (-vent.squared_distance_to(samples[at].position), at))
   prove every at in 0..samples.size {
     if is_among_furthest(vent, samples, at) { ranked[..furthest_tried].has(at) }
@@ -147,6 +146,7 @@ fn furthest(vent: Position, samples: [Sample]) -> List<Int> {
   ranked[..furthest_tried]
 }
 
+// A sample that isn't ranked in the first five has all of those before it.
 proof fn first_five(vent: Position, samples: [Sample], ranked: [Int], at: Int) {
   require samples.size >= 5, 0 <= at < samples.size
   require is_permutation(ranked, range_list(0, samples.size))
@@ -158,7 +158,6 @@ proof fn first_five(vent: Position, samples: [Sample], ranked: [Int], at: Int) {
 
   if ranked[..5].has(at) { return }
   prove range_list(0, samples.size)[at] == at
-  prove ranked.has(at)
   prove every other in ranked[..5] { comes_before(vent, samples, other, at) }
   count_join(ranked[..5], ranked[5..], other => comes_before(vent, samples, other, at))
   prove ranked.count(other => comes_before(vent, samples, other, at)) >= 5

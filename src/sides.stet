@@ -49,6 +49,7 @@ pub fn is_one_sided(vent: Position, samples: [Sample]) -> Bool {
 
   var edge = Offset { east: 0, north: 0 }
   for i, sample in samples {
+    // If the pits so far have one side, the edge leads them all.
     invariant is_edge(edge, vent, samples[..i])
 
     offset = Offset(vent, sample.position)

@@ -29,7 +29,6 @@ proof fn leads_by_cross(line: Line, a: Offset, b: Offset) {
 
   prove a.dot(b) * rise(line, a)
     == a.dot(a) * rise(line, b) - a.cross(b) * (a.east * line.north - a.north * line.east)
-  prove a.dot(a) > 0
 }
 
 // Beyond a line, places are in order around the vent.
@@ -39,10 +38,7 @@ proof fn lead_passes_on(line: Line, a: Offset, b: Offset, c: Offset) {
   claim a.leads(c)
 
   leads_by_cross(line, b, a)
-  leads_by_cross(line, a, c)
   prove a.cross(c) * rise(line, b) == a.cross(b) * rise(line, c) + b.cross(c) * rise(line, a)
-  mul_nonnegative(a.cross(b), rise(line, c))
-  mul_nonnegative(b.cross(c), rise(line, a))
 }
 
 proof fn next_edge(edge: Offset, vent: Position, samples: [Sample], at: Int) {
@@ -59,7 +55,6 @@ proof fn next_edge(edge: Offset, vent: Position, samples: [Sample], at: Int) {
     }
   } by {
     prove lie_beyond(line, vent, samples[..at])
-    prove rise(line, offset) > 0
     leads_by_cross(line, offset, offset)
     prove every sample in samples[..at] {
       if sample.position != vent and not edge.leads(offset) {
@@ -77,11 +72,6 @@ spec fn line_behind(edge: Offset) -> Line {
   Line { east: edge.east - steep * edge.north, north: edge.north + steep * edge.east }
 }
 
-proof fn led_is_beyond(edge: Offset, other: Offset) {
-  require edge.leads(other)
-  claim rise(line_behind(edge), other) > 0
-}
-
 proof fn edge_decides(edge: Offset, vent: Position, samples: [Sample]) {
   require is_edge(edge, vent, samples)
   claim leads_all(edge, vent, samples) == have_one_side(vent, samples)
@@ -89,10 +79,6 @@ proof fn edge_decides(edge: Offset, vent: Position, samples: [Sample]) {
   if leads_all(edge, vent, samples) {
     prove every sample in samples {
       if sample.position != vent { height(line_behind(edge), vent, sample.position) > 0 }
-    } by {
-      led_is_beyond(edge, Offset(vent, sample.position))
     }
-
-    prove lie_beyond(line_behind(edge), vent, samples)
   }
 }
