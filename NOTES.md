@@ -51,8 +51,9 @@ Rules 8 and 9 hold within the limits that README.md gives for the search and for
   contours at most 100.
 - A coordinate is within 20,000 km of its grid's origin, and a thickness is at most 1 km. A number
   with too many places is refused, and not rounded.
-- An unknown query name is refused ahead of a bad value or a missing deposit, even if it has no value.
-  Names are compared exactly, once they're percent-decoded. Writes and `/healthz` ignore a query.
+- An unknown query name is refused ahead of a bad value or a missing deposit, even if it has no
+  value. Names are compared exactly, once they're percent-decoded. Writes and `/healthz` ignore a
+  query.
 - A trial's coordinate that's sent empty is a bad value, and doesn't count as left out.
 - Two pits may share a position, and each counts.
 - A correction replaces a pit's label, position and thickness. The last one wins, and earlier values
