@@ -87,7 +87,7 @@ test "contours a hundredth of a millimeter apart don't touch on the map" {
 type Samples = List<Sample> where 1 <= it.size <= 8
 
 test "any pits give contours that nest on the map" (drawn: Samples, thicknesses: List<Thickness>) {
-  samples = drawn.map(sample => Sample { ..sample, thickness_mm: max(sample.thickness_mm, 0.01) })
+  samples = thinning.above_zero(drawn)
   var chosen =
     (thicknesses + samples.map(sample => sample.thickness_mm)).filter(mm => mm > 0).sorted()
   chosen.dedup()

@@ -396,12 +396,6 @@ fn has_bearing(fits: Reply, tenths: Int) -> Bool {
   (fits.int_at("axis.bearing_tenths") - tenths + 5).floor_mod(3_600) <= 10
 }
 
-// Whether one of the 10 mm ellipse's lengths is within 2% of this.
-fn has_length(fits: Reply, name: Str, expected_m: F64) -> Bool {
-  fits.json_at("contours.1.ellipse.{name}").to_float() is some(length_m)
-    and (length_m / expected_m - 1.0).abs() <= 0.02
-}
-
 test "a fan of pits gets the axis and the ellipses on its own side, with a wide error" {
   northern_fan = eastern_fan.map(((east_m, north_m, thickness)) => (-north_m, east_m, thickness))
   (measured, vent, tenths) = each((eastern_fan, origin, 901), (northern_fan, usual_vent, 1))
@@ -409,12 +403,13 @@ test "a fan of pits gets the axis and the ellipses on its own side, with a wide 
     fits = admin().get("{add_survey(measured, vent)}/fits")
     expect has_bearing(fits, tenths) and fits.int_at("axis.bearing_error_tenths") >= 1_700
     expect fits.json_at("misfit") == "0.114"
-    expect has_length(fits, "center_downwind_m", 4_980.0)
-    expect has_length(fits, "semi_major_m", 22_590.0) and has_length(fits, "semi_minor_m", 8_180.0)
+    expect is_near(fits, "contours.1.ellipse.center_downwind_m", 4_980.0)
+    expect is_near(fits, "contours.1.ellipse.semi_major_m", 22_590.0)
+      and is_near(fits, "contours.1.ellipse.semi_minor_m", 8_180.0)
   })
 }
 
-test "so does the same fan with other thicknesses" {
+test "a fan with other thicknesses also gets the axis on its own side, with a wide error" {
   thicknesses: List<Text> = ["1700", "700", "270", "400", "100", "36", "100", "5.9", "24", "13"]
   measured = List.filled_by(10, i => (eastern_fan[i].0, eastern_fan[i].1, thicknesses[i]))
   with_server(() => {
@@ -432,7 +427,7 @@ test "pits along one line from the vent get the axis on their side, with a wide 
     expect fits.int_at("axis.bearing_tenths") == 900
     expect fits.int_at("axis.bearing_error_tenths") >= 1_700
     expect fits.json_at("contours.1.ellipse.center_downwind_m").to_float() is some(center_m)
-      and has_length(fits, "semi_major_m", 7_000.0 - center_m)
+      and is_near(fits, "contours.1.ellipse.semi_major_m", 7_000.0 - center_m)
   })
 }
 
@@ -456,7 +451,7 @@ test "a pit with deposit on the vent's other side settles a fan's direction" {
   with_server(() => {
     fits = admin().get("{add_survey(eastern_fan + [(-3_000, 0, "70")])}/fits")
     expect has_bearing(fits, 900) and fits.int_at("axis.bearing_error_tenths") == 10
-    expect has_length(fits, "semi_major_m", 16_016.0)
+    expect is_near(fits, "contours.1.ellipse.semi_major_m", 16_016.0)
   })
 }
 
@@ -523,7 +518,7 @@ test "an axis that points away from a road is unsure, in a trial too" {
   })
 }
 
-test "so is one that points away from another road" {
+test "an axis that points away from a road at a slant is unsure" {
   measured: List<Measured> = [
     (3_400, -11_100, "1.4"),
     (3_500, -5_700, "95"),
@@ -556,8 +551,14 @@ test "a road is one-sided without its one pit across the vent, or with that asid
   })
 }
 
-fn count_fits(since: Checkpoint) -> Int {
-  since.log_lines().count(line => line.contains("fitted deposit"))
+// The slow work that the server logs. A trial counts among the fits.
+table Work | logged: Str {
+  fits     | "fitted deposit"
+  checks   | "checked deposit"
+}
+
+fn times_run(work: Work, since: Checkpoint) -> Int {
+  since.log_lines().count(line => line.contains(work.logged))
 }
 
 test "a fit is reused, whatever the reader and the thicknesses" {
@@ -569,7 +570,7 @@ test "a fit is reused, whatever the reader and the thicknesses" {
     wait(day * 40)
     expect bo.get("{deposit}/fits").body == first.body
     expect bo.get("{deposit}/fits?contours_mm=3").text_at("fitted_at") == first.text_at("fitted_at")
-    expect count_fits(since) == 1
+    expect times_run(:fits, since) == 1
   })
 }
 
@@ -646,9 +647,9 @@ test "a changed pit refits its own deposit, and no other" {
 
     expect reply.status() < 300
 
-    expect admin().get("{unit_b}/fits").body == old_b.body and count_fits(since) == 0
+    expect admin().get("{unit_b}/fits").body == old_b.body and times_run(:fits, since) == 0
     new_a = admin().get("{unit_a}/fits")
-    expect count_fits(since) == 1 and new_a.json_at("axis") != old_a.json_at("axis")
+    expect times_run(:fits, since) == 1 and new_a.json_at("axis") != old_a.json_at("axis")
     expect new_a.json_at("contributing_pits") == admin().get("{unit_a}/pits").json_at("items")
 
     // A restart empties the cache, so this is what the pits give with no cache at all.
@@ -671,7 +672,7 @@ test "undoing one correction brings its fit back, but older fits aren't kept" {
       ("300", 4),
     ] {
       expect admin().put(pit, pit_json("P2", -600, 500, thickness)).status() == 200
-      expect admin().get("{deposit}/fits").status() == 200 and count_fits(since) == fit_count
+      expect admin().get("{deposit}/fits").status() == 200 and times_run(:fits, since) == fit_count
     }
   })
 }
@@ -696,7 +697,7 @@ test "readers who race a correction get the old fit or the new, and never a mix"
       expect is_old or reply.body == replies[0].body
     }
 
-    expect admin().get(fits).body == replies[0].body and count_fits(since) <= 2
+    expect admin().get(fits).body == replies[0].body and times_run(:fits, since) <= 2
   })
 }
 
@@ -860,7 +861,7 @@ test "a pit that's aside has no effect on the fit, and comes back as if it had n
     without = admin().get(fits)
     expect without.int_at("contributing_pits.size") == 11
     expect without.json_at("pits_aside") == "[{aside.body}]"
-    expect has_length(without, "semi_major_m", 15_635.0)
+    expect is_near(without, "contours.1.ellipse.semi_major_m", 15_635.0)
     never_dug = add_survey(twelve_pits[..5] + twelve_pits[6..], name: "Unit B")
     expect have_same_numbers(without, admin().get("{never_dug}/fits"))
 
@@ -873,7 +874,7 @@ test "a pit that's aside has no effect on the fit, and comes back as if it had n
     back = admin().get(fits)
     expect back.int_at("contributing_pits.size") == 12 and back.json_at("pits_aside") == "[]"
     expect has_bearing(back, 907) and back.json_at("misfit") == "0.057"
-    expect has_length(back, "semi_major_m", 15_628.0)
+    expect is_near(back, "contours.1.ellipse.semi_major_m", 15_628.0)
     expect have_same_numbers(back, admin().get("{add_survey(twelve_pits, name: "Unit C")}/fits"))
   })
 }
@@ -1073,7 +1074,7 @@ test "of over 200 pits, one that's mistyped far away is found, though the fit be
   })
 }
 
-test "so is one with a digit dropped from its northing" {
+test "of over 200 pits, one with a digit dropped from its northing is found" {
   set_time_limit(5m)
   with_server(() => {
     checks = admin().get("{add_survey(fan_with_slip(449_745 - 4_500_000), fan_vent)}/checks")
@@ -1096,10 +1097,6 @@ test "checks of other pits don't cost a deposit the fit that it comes back to" {
   })
 }
 
-fn count_checks(since: Checkpoint) -> Int {
-  since.log_lines().count(line => line.contains("checked deposit"))
-}
-
 test "readers who race a pit's setting aside share the old checks or the new, and never a mix" {
   with_server(() => {
     deposit = add_deposit("Unit A")
@@ -1118,7 +1115,7 @@ test "readers who race a pit's setting aside share the old checks or the new, an
       expect is_old or reply.body == replies[0].body
     }
 
-    expect admin().get(checks).body == replies[0].body and count_checks(since) <= 2
+    expect admin().get(checks).body == replies[0].body and times_run(:checks, since) <= 2
   })
 }
 
@@ -1129,6 +1126,7 @@ fn trial_of(deposit: Str, easting_m: Int, northing_m: Int) -> Text {
   "{deposit}/fits?vent_easting_m={easting_m}&vent_northing_m={northing_m}"
 }
 
+// Whether the length at this path is within 2% of what's expected.
 fn is_near(fits: Reply, path: Str, expected_m: F64) -> Bool {
   fits.json_at(path).to_float() is some(shown_m) and (shown_m / expected_m - 1.0).abs() <= 0.02
 }
@@ -1154,7 +1152,7 @@ test "a researcher's trial has the numbers of a deposit with that vent, and reco
     expect trial.json_at("vent") == `{"easting_m":0,"northing_m":2000}`
     expect trial.int_at("contributing_pits.size") == 12
     expect has_bearing(trial, 1_305) and trial.json_at("misfit") == "0.461"
-    expect has_length(trial, "semi_major_m", 15_630.0)
+    expect is_near(trial, "contours.1.ellipse.semi_major_m", 15_630.0)
     expect is_near(trial, "contours.1.center.easting_m", 11_065.0)
     expect is_near(trial, "contours.1.center.northing_m", -7_450.0)
 
@@ -1213,7 +1211,8 @@ test "a trial is reused with other contours" {
 
     wait(1m)
     second = admin().get("{path}&contours_mm=50")
-    expect second.text_at("fitted_at") == first.text_at("fitted_at") and count_fits(since) == 1
+    expect second.text_at("fitted_at") == first.text_at("fitted_at")
+      and times_run(:fits, since) == 1
     expect second.int_at("contours.size") == 1
     expect is_near(second, "contours.0.ellipse.semi_major_m", 10_942.0)
   })
@@ -1499,7 +1498,8 @@ fn ModelDeposit.ask(edit self, chosen: Position? = none) {
   reply = admin().get(path)
   contributing = @pits.filter(pit => pit.thickness_mm != 0 and pit.reason is none)
   if contributing.size < 6 {
-    expect reply.int_at("more_pits_needed") == 6 - contributing.size and count_fits(since) == 0
+    expect reply.int_at("more_pits_needed") == 6 - contributing.size
+      and times_run(:fits, since) == 0
     return
   }
 
@@ -1512,7 +1512,12 @@ fn ModelDeposit.ask(edit self, chosen: Position? = none) {
   expect reply.json_at("contours") == json.encode(contours.draw(fresh, vent, samples, [100, 10]))
 
   edit given = if vent == origin { @fitted } else { @tried }
-  expect_reuse(edit given, Basis { vent, samples }, reply.text_at("fitted_at"), count_fits(since))
+  expect_reuse(
+    edit given,
+    Basis { vent, samples },
+    reply.text_at("fitted_at"),
+    times_run(:fits, since),
+  )
 }
 
 // The reply has the time `at`, and the server worked it out `count` times.
@@ -1566,7 +1571,7 @@ fn ModelDeposit.check(edit self) {
   reply = admin().get("{@path}/checks")
   contributing = @pits.filter(pit => pit.thickness_mm != 0 and pit.reason is none)
   if contributing.size < 6 {
-    expect reply.body == admin().get("{@path}/fits").body and count_checks(since) == 0
+    expect reply.body == admin().get("{@path}/fits").body and times_run(:checks, since) == 0
     return
   }
 
@@ -1575,9 +1580,11 @@ fn ModelDeposit.check(edit self) {
   expect reply.json_at("pits") == "[{expected.map(((_, text)) => copy text).join(",")}]"
 
   basis = Basis { vent: origin, samples: contributing.map(pit => pit.sample()) }
-  if @fitted.last_items(2).any(((earlier, _)) => earlier == basis) { expect count_fits(since) == 0 }
+  if @fitted.last_items(2).any(((earlier, _)) => earlier == basis) {
+    expect times_run(:fits, since) == 0
+  }
 
-  expect_reuse(edit @checked, basis, reply.text_at("checked_at"), count_checks(since))
+  expect_reuse(edit @checked, basis, reply.text_at("checked_at"), times_run(:checks, since))
 }
 
 test "the server agrees with the model on its pits, fits, trials and checks, and when it refits" (

@@ -35,7 +35,7 @@ test "over 200, the ten that are missed by the largest factor are tried, and the
     == [200] + List.filled_by(9, i => 100 + i) + [0, 1, 2, 3, 4]
 }
 
-test "so are the five furthest, and nothing takes the place of a pit that's in both groups" {
+test "over 200, the five furthest are tried too, and nothing replaces a pit that's in both groups" {
   var thicknesses = List.filled(201, 100)
   for at in 100..110 { thicknesses[at] = 1 }
 

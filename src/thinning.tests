@@ -307,7 +307,7 @@ test "noisy pits that are mostly upwind give the true direction, unless the othe
       .any(((toward, excess)) => tenths_apart(toward, tenths) >= 900 and excess <= 1.0)
 }
 
-test "noise can leave such pits unclear, and then their side wins, with a wide error" {
+test "noise can leave a mostly upwind survey unclear, and then its side wins, with a wide error" {
   found = fit(vent, noisy_and_mostly_upwind(0, 3_721_311_392))
   expect found.bearing == 1_823 and found.bearing_error == 1_781
 }
@@ -409,7 +409,7 @@ test "a fan's downwind fit is found even if it's hard to reach" {
   expect tenths_apart(found.bearing, 201) <= 10 and found.bearing_error >= 1_700
 }
 
-test "it's found even where the upwind fit, just turned around, would swing back" {
+test "a fan's downwind fit is found even where the upwind one, just turned around, would swing back" {
   found = fit(vent, any_truth(0, 3_321_194_773).dig_sector(0.0, 10.0, 6, 0.03, 3_321_194_773))
   expect tenths_apart(found.bearing, 0) <= 50 and found.bearing_error >= 1_700
 }
@@ -447,13 +447,17 @@ test "a deposit that doesn't thin has no room on Earth for a thin isopach" {
 
 type Samples = List<Sample> where 1 <= it.size <= 12
 
-// Pits of zero are raised to the least thickness, since the fit is never given one.
+// A fit is never given a pit of zero, so drawn pits are raised to some least thickness.
+pub fn above_zero(drawn: [Sample], least: Thickness = 0.01) -> List<Sample> {
+  drawn.map(sample => Sample { ..sample, thickness_mm: max(sample.thickness_mm, least) })
+}
+
 test "any pits give a fit, and the same one again" (
   any_vent: Position,
   drawn: Samples,
   contour: Thickness,
 ) {
-  samples = drawn.map(sample => Sample { ..sample, thickness_mm: max(sample.thickness_mm, 0.01) })
+  samples = above_zero(drawn)
   found = fit(any_vent, samples)
   expect found.misfit >= 0.0 and 0 <= found.bearing_error <= 1_800 and found.model.decay > 0.0
   expect fit(any_vent, samples) == found
@@ -477,7 +481,7 @@ test "a contour's extent doesn't depend on which others are chosen" (
   any_vent: Position,
   drawn: Samples,
 ) {
-  samples = drawn.map(sample => Sample { ..sample, thickness_mm: max(sample.thickness_mm, 0.02) })
+  samples = above_zero(drawn, least: 0.02)
   found = fit(any_vent, samples)
   for sample in samples {
     chosen: Contours = [sample.thickness_mm, sample.thickness_mm - 0.01]
@@ -514,7 +518,7 @@ test "a fit's squared error is that of its errors at its own pits" (
   any_vent: Position,
   drawn: Samples,
 ) {
-  samples = drawn.map(sample => Sample { ..sample, thickness_mm: max(sample.thickness_mm, 0.01) })
+  samples = above_zero(drawn)
   found = fit(any_vent, samples)
   errors = samples.map(sample => found.error_at(any_vent, sample))
   expect found.squared_error == errors.sum(error => error * error) and found.scatter >= 0.2
