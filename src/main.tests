@@ -1,10 +1,8 @@
 // These tests run the real server beside an empty database, on a simulated network and clock.
 import json
-import keys { FakeKeys }
 import tasks
 import url
 import server/access_test { Customer }
-import server/db { Schema }
 import server/scenarios {
   Checkpoint, Reply, TestClient, anonymous, as_user, becomes_true, checkpoint, day, kill, start,
   wait,
@@ -13,41 +11,18 @@ import server/slots
 import server/test_db
 import ./contours
 import ./measures { Millimeters, Position, Thickness }
+import ./scenes/helpers {
+  add_account, add_deposit, add_survey, admin, column, dig, has_bearing, have_same_numbers, is_near,
+  pit_json, post_deposit, set_aside, text_of, times_run, trial_of, with_server, with_token,
+}
+import ./scenes/surveys {
+  Measured, eastern_fan, mistyped_pits, mostly_upwind_pits, origin, road_pits, twelve_pits,
+  usual_vent, westward_pits,
+}
 import ./thinning { Sample }
 
 with scenarios
-
-const admin_token: Str = "the admin's token for tests"
-
-// The test database accepts any client, so its password is empty.
-with Keys, KeyChecks =
-  FakeKeys.with_keys([("DATABASE_URL", "".bytes), ("ADMIN_TOKEN", admin_token.bytes)])
-
-fn with_server(scene: fn()) { test_db.run(main, database.Migrations.steps, scene) }
-
-fn with_token(name: Str, token: Str) -> TestClient {
-  as_user(name).with_header("authorization", "Bearer {token}")
-}
-
-fn admin() -> TestClient { with_token("admin", admin_token) }
-
-fn add_account(name: Str, role: Role) -> TestClient {
-  body = json.object().text("name", name).text("role", role.name).finish()
-  id = admin().post("/accounts", body).int_at("id")
-  with_token(name, admin().post("/accounts/{id}/token", "").text_at("token"))
-}
-
-const usual_vent = Position { easting_m: 500_000, northing_m: 4_000_000 }
-
-// `rest` is the JSON of the fields after the name and the vent.
-fn post_deposit(
-  client: TestClient,
-  name: Str,
-  rest: Str = `"contours_mm":[100,10]`,
-  vent: Position = usual_vent,
-) -> Reply {
-  client.post("/deposits", "\{\"name\":{json.quote(name)},\"vent\":{json.encode(vent)},{rest}}")
-}
+with Keys, KeyChecks = helpers.secrets()
 
 test "only staff hand out tokens, and a new token ends the last one" {
   with_server(() => {
@@ -104,9 +79,6 @@ test "a list has up to 100 contours, in a deposit or in a query" {
   })
 }
 
-// Each of these characters takes four bytes.
-fn text_of(char_count: Int) -> Text { "🌋".repeat(char_count) }
-
 test "a name has up to 200 characters and a label up to 100, and each is compared exactly" {
   with_server(() => {
     for name in [text_of(0), text_of(201)] { expect post_deposit(admin(), name).status() == 400 }
@@ -137,24 +109,6 @@ test "a researcher reads every deposit, and a stranger none" {
     expect bo.get("/deposits?after={page.text_at("next")}").json_at("items") == "[{second.body}]"
     for path in ["/deposits", "/deposits/1"] { expect anonymous().get(path).status() == 401 }
   })
-}
-
-// Returns the new deposit's path.
-fn add_deposit(name: Str) -> Text { "/deposits/{post_deposit(admin(), name).int_at("id")}" }
-
-// The pit's place is given from the vent.
-fn pit_json(
-  label: Str,
-  east_m: Int,
-  north_m: Int,
-  thickness_mm: Str,
-  vent: Position = usual_vent,
-) -> Text {
-  position = json.object()
-    .int("easting_m", vent.easting_m + east_m)
-    .int("northing_m", vent.northing_m + north_m)
-  fields = "\"position\":{position.finish()},\"thickness_mm\":{thickness_mm}"
-  "\{\"label\":{json.quote(label)},{fields}}"
 }
 
 test "a pit is recorded once, in its own deposit, and outlasts a restart" {
@@ -287,31 +241,6 @@ test "a pit is corrected or removed only through its own deposit, and the others
   })
 }
 
-// The ends and sides of two isopachs, of a deposit that was blown due west.
-const westward_pits: List<(Int, Int, Text)> = [
-  (-1_600, 0, "100"),
-  (400, 0, "100"),
-  (-600, 500, "100"),
-  (-600, -500, "100"),
-  (-3_200, 0, "10"),
-  (800, 0, "10"),
-  (-1_200, 1_000, "10"),
-  (-1_200, -1_000, "10"),
-]
-
-// Records some of `westward_pits`, each labeled by its place in that list, and returns their ids.
-fn dig(deposit: Str, from: Int = 0, to: Int = 8) -> List<Int> {
-  var ids = List<Int>()
-  for i in from..to {
-    (east_m, north_m, thickness) = westward_pits[i]
-    ids.push(
-      admin().post("{deposit}/pits", pit_json("P{i}", east_m, north_m, thickness)).int_at("id")
-    )
-  }
-
-  ids
-}
-
 test "a deposit is fitted only while it has enough pits above zero" {
   with_server(() => {
     id = post_deposit(admin(), "Unit A", `"contours_mm":[50],"required_pits":7`).int_at("id")
@@ -358,42 +287,6 @@ test "a researcher gets the axis, and ellipses at the deposit's thicknesses or t
     expect bo.get("/deposits/99/fits").status() == 404
     expect anonymous().get("{deposit}/fits").status() == 401
   })
-}
-
-// Meters east of the vent, meters north of it, and millimeters.
-type Measured = (Int, Int, Text)
-
-const origin = Position { easting_m: 0, northing_m: 0 }
-
-// These fit a deposit that was blown west slightly better than one that was blown east.
-const eastern_fan: List<Measured> = [
-  (2_000, 0, "1600"),
-  (3_000, 2_000, "400"),
-  (4_000, -3_000, "240"),
-  (7_000, 1_000, "500"),
-  (8_000, -4_000, "100"),
-  (10_000, 6_000, "35"),
-  (14_000, -1_000, "130"),
-  (16_000, -8_000, "6.7"),
-  (20_000, 4_000, "18"),
-  (26_000, 0, "13"),
-]
-
-// Adds a deposit with these pits, and returns its path.
-fn add_survey(measured: [Measured], vent: Position = origin, name: Str = "Unit A") -> Text {
-  deposit = "/deposits/{post_deposit(admin(), name, vent: vent).int_at("id")}"
-  for i, (east_m, north_m, thickness) in measured {
-    expect admin()
-        .post("{deposit}/pits", pit_json("P{i + 1}", east_m, north_m, thickness, vent))
-        .status()
-      == 201
-  }
-
-  deposit
-}
-
-fn has_bearing(fits: Reply, tenths: Int) -> Bool {
-  (fits.int_at("axis.bearing_tenths") - tenths + 5).floor_mod(3_600) <= 10
 }
 
 test "a fan of pits gets the axis and the ellipses on its own side, with a wide error" {
@@ -455,18 +348,6 @@ test "a pit with deposit on the vent's other side settles a fan's direction" {
   })
 }
 
-const mostly_upwind_pits: List<Measured> = [
-  (-500, 0, "1100"),
-  (-1_000, 1_000, "400"),
-  (-1_500, -1_500, "180"),
-  (-2_500, 0, "120"),
-  (-3_000, 2_500, "24"),
-  (-4_000, -1_000, "20"),
-  (-500, 4_000, "37"),
-  (-1_000, -5_000, "11"),
-  (3_000, 0, "1100"),
-]
-
 test "pits that are mostly upwind, but clear, give the direction that they show" {
   with_server(() => {
     fits = admin().get("{add_survey(mostly_upwind_pits)}/fits")
@@ -490,20 +371,6 @@ test "with seven pits, the error reaches another direction that fits as well" {
     expect fits.int_at("axis.bearing_error_tenths") >= 835  // The other is at 2606.
   })
 }
-
-// These cross a deposit that was blown east, and are about 25% off. They fit a west wind best.
-const road_pits: List<Measured> = [
-  (5_100, -5_800, "1.9"),
-  (5_100, -4_300, "22"),
-  (5_100, -4_000, "25"),
-  (5_000, -3_000, "150"),
-  (5_000, -2_200, "270"),
-  (5_000, -300, "970"),
-  (5_000, -100, "970"),
-  (4_900, 4_000, "34"),
-  (4_900, 4_800, "12"),
-  (4_900, 6_800, "1"),
-]
 
 test "an axis that points away from a road is unsure, in a trial too" {
   with_server(() => {
@@ -549,16 +416,6 @@ test "a road is one-sided without its one pit across the vent, or with that asid
     expect set_aside("{deposit}/pits/11").status() == 200
     expect admin().get("{deposit}/fits").json_at("axis") == checks.json_at("{without}.axis")
   })
-}
-
-// The slow work that the server logs. A trial counts among the fits.
-table Work | logged: Str {
-  fits     | "fitted deposit"
-  checks   | "checked deposit"
-}
-
-fn times_run(work: Work, since: Checkpoint) -> Int {
-  since.log_lines().count(line => line.contains(work.logged))
 }
 
 test "a fit is reused, whatever the reader and the thicknesses" {
@@ -729,11 +586,6 @@ test "a fit that came back with an undo outlasts a slow reader of the pits befor
 
 // ## Setting pits aside
 
-// `pit` is its path.
-fn set_aside(pit: Str, reason: Str = "Position in doubt", client: TestClient = admin()) -> Reply {
-  client.put("{pit}/aside", json.object().text("reason", reason).finish())
-}
-
 test "a pit shows its latest reason just while it's aside, and keeps its place and label" {
   with_server(() => {
     deposit = add_deposit("Unit A")
@@ -824,31 +676,6 @@ test "a pit that's corrected and set aside at once gets both changes" {
   })
 }
 
-// In a scene's first deposit, P1 to P12 have the ids 1 to 12.
-const twelve_pits: List<Measured> = [
-  (2_000, 0, "1400"),
-  (-1_500, 0, "400"),
-  (1_000, 2_000, "410"),
-  (3_000, -3_000, "270"),
-  (7_000, 1_000, "520"),
-  (9_000, 4_000, "120"),
-  (12_000, -2_000, "180"),
-  (16_000, 3_000, "54"),
-  (20_000, -5_000, "18"),
-  (25_000, 0, "14"),
-  (-3_000, -2_000, "31"),
-  (4_000, 6_000, "25"),
-]
-
-// P6's northing has a zero too many.
-fn mistyped_pits() -> List<Measured> {
-  twelve_pits[..5] + [(9_000, 40_000, "120")] + twelve_pits[6..]
-}
-
-fn have_same_numbers(fits: Reply, other: Reply) -> Bool {
-  ["axis", "misfit", "contours"].all(field => fits.json_at(field) == other.json_at(field))
-}
-
 test "a pit that's aside has no effect on the fit, and comes back as if it had never left" {
   with_server(() => {
     deposit = add_survey(mistyped_pits())
@@ -906,13 +733,6 @@ test "a pit that's aside doesn't move the pits' side" {
 }
 
 // ## Checks
-
-// Returns one field of each pit that's listed, as JSON.
-fn column(checks: Reply, field: Str) -> List<Text> {
-  listed = json.parse(checks.body) catch _ { panic("a reply is JSON") }
-  pits = listed.at("pits").items() catch _ { panic("it has pits") }
-  pits.map(pit => Text(pit.at(field).json()))
-}
 
 fn suspects(checks: Reply) -> List<Text> {
   ids = column(checks, "id")
@@ -1120,16 +940,6 @@ test "readers who race a pit's setting aside share the old checks or the new, an
 }
 
 // ## Trial vents
-
-// Returns the path of a trial.
-fn trial_of(deposit: Str, easting_m: Int, northing_m: Int) -> Text {
-  "{deposit}/fits?vent_easting_m={easting_m}&vent_northing_m={northing_m}"
-}
-
-// Whether the length at this path is within 2% of what's expected.
-fn is_near(fits: Reply, path: Str, expected_m: F64) -> Bool {
-  fits.json_at(path).to_float() is some(shown_m) and (shown_m / expected_m - 1.0).abs() <= 0.02
-}
 
 test "giving the deposit's own vent is the same as giving none" {
   vent = each(origin, usual_vent)
