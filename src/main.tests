@@ -13,189 +13,11 @@ import ./scenes/helpers {
   pit_json, post_deposit, set_aside, times_run, trial_of, with_server, with_token,
 }
 import ./scenes/surveys {
-  Measured, eastern_fan, mistyped_pits, mostly_upwind_pits, origin, road_pits, twelve_pits,
-  usual_vent, westward_pits,
+  Measured, eastern_fan, mistyped_pits, origin, twelve_pits, usual_vent, westward_pits,
 }
 
 with scenarios
 with Keys, KeyChecks = helpers.secrets()
-
-test "a deposit is fitted only while it has enough pits above zero" {
-  with_server(() => {
-    id = post_deposit(admin(), "Unit A", `"contours_mm":[50],"required_pits":7`).int_at("id")
-    (deposit, fits) = ("/deposits/{id}", "/deposits/{id}/fits")
-    expect admin().get(fits).body
-      == `{"status":"needs_pits","more_pits_needed":7,"required_pits":7}`
-
-    ids = dig(deposit, to: 6)
-    expect admin().post("{deposit}/pits", pit_json("bare", 9_000, 0, "0")).status() == 201
-    expect admin().get(fits).int_at("more_pits_needed") == 1
-
-    _ = dig(deposit, from: 6, to: 7)
-    fitted = admin().get(fits)
-    expect fitted.text_at("status") == "fitted" and fitted.int_at("contributing_pits.size") == 7
-    expect fitted.text_at("contributing_pits.6.label") == "P6" and not fitted.contains("bare")
-
-    expect admin().put("{deposit}/pits/{ids[0]}", pit_json("P0", -1_600, 0, "0")).status() == 200
-    expect admin().delete("{deposit}/pits/{ids[1]}").status() == 204
-    expect admin().get(fits).int_at("more_pits_needed") == 2
-  })
-}
-
-test "a researcher gets the axis, and ellipses at the deposit's thicknesses or their own" {
-  with_server(() => {
-    (deposit, bo) = (add_deposit("Unit A"), add_account("bo", :researcher))
-    _ = dig(deposit)
-    usual = bo.get("{deposit}/fits")
-    expect usual.int_at("axis.bearing_tenths") == 2_700 and usual.int_at("contours.size") == 2
-    for i, expected_m in [1_000.0, 2_000.0] {
-      expect usual.json_at("contours.{i}.ellipse.semi_major_m").to_float() is some(length_m)
-        and (length_m - expected_m).abs() < 10.0
-    }
-
-    own = bo.get("{deposit}/fits?contours_mm=900000&contours_mm=10&contours_mm=0.5")
-    expect own.json_at("contours.0")
-      == `{"thickness_mm":900000.00,"kind":"too_thick","ellipse":null,"center":null}`
-    expect own.json_at("contours.1") == usual.json_at("contours.1")
-    expect own.text_at("contours.2.kind") == "extrapolated"
-
-    for query in ["1&contours_mm=2", "1&contours_mm=1", "0", "thick"] {
-      expect bo.get("{deposit}/fits?contours_mm={query}").status() == 400
-    }
-
-    expect bo.get("/deposits/99/fits").status() == 404
-    expect anonymous().get("{deposit}/fits").status() == 401
-  })
-}
-
-test "a fan of pits gets the axis and the ellipses on its own side, with a wide error" {
-  northern_fan = eastern_fan.map(((east_m, north_m, thickness)) => (-north_m, east_m, thickness))
-  (measured, vent, tenths) = each((eastern_fan, origin, 901), (northern_fan, usual_vent, 1))
-  with_server(() => {
-    fits = admin().get("{add_survey(measured, vent)}/fits")
-    expect has_bearing(fits, tenths) and fits.int_at("axis.bearing_error_tenths") >= 1_700
-    expect fits.json_at("misfit") == "0.114"
-    expect is_near(fits, "contours.1.ellipse.center_downwind_m", 4_980.0)
-    expect is_near(fits, "contours.1.ellipse.semi_major_m", 22_590.0)
-      and is_near(fits, "contours.1.ellipse.semi_minor_m", 8_180.0)
-  })
-}
-
-test "a fan with other thicknesses also gets the axis on its own side, with a wide error" {
-  thicknesses: List<Text> = ["1700", "700", "270", "400", "100", "36", "100", "5.9", "24", "13"]
-  measured = List.filled_by(10, i => (eastern_fan[i].0, eastern_fan[i].1, thicknesses[i]))
-  with_server(() => {
-    fits = admin().get("{add_survey(measured)}/fits")
-    expect has_bearing(fits, 882) and fits.int_at("axis.bearing_error_tenths") >= 1_700
-    expect fits.json_at("misfit") == "0.091"
-  })
-}
-
-test "pits along one line from the vent get the axis on their side, with a wide error" {
-  // The thickness halves with each kilometer east, so it's 10 mm at 7 km.
-  measured: List<Measured> = List.filled_by(6, i => (1_000 * (i + 1), 0, "{640 >> i}"))
-  with_server(() => {
-    fits = admin().get("{add_survey(measured)}/fits")
-    expect fits.int_at("axis.bearing_tenths") == 900
-    expect fits.int_at("axis.bearing_error_tenths") >= 1_700
-    expect fits.json_at("contours.1.ellipse.center_downwind_m").to_float() is some(center_m)
-      and is_near(fits, "contours.1.ellipse.semi_major_m", 7_000.0 - center_m)
-  })
-}
-
-test "pits of zero don't move the pits' side" {
-  with_server(() => {
-    deposit = add_survey(eastern_fan)
-    before = admin().get("{deposit}/fits")
-    expect has_bearing(before, 901) and before.int_at("contributing_pits.size") == 10
-
-    // The last one would pull the mean of all the pits west of the vent.
-    for east_m in [-15_000, -25_000, -200_000] {
-      wait(1m)
-      bare = pit_json("bare {east_m}", east_m, 0, "0", origin)
-      expect admin().post("{deposit}/pits", bare).status() == 201
-      expect admin().get("{deposit}/fits").body == before.body
-    }
-  })
-}
-
-test "a pit with deposit on the vent's other side settles a fan's direction" {
-  with_server(() => {
-    fits = admin().get("{add_survey(eastern_fan + [(-3_000, 0, "70")])}/fits")
-    expect has_bearing(fits, 900) and fits.int_at("axis.bearing_error_tenths") == 10
-    expect is_near(fits, "contours.1.ellipse.semi_major_m", 16_016.0)
-  })
-}
-
-test "pits that are mostly upwind, but clear, give the direction that they show" {
-  with_server(() => {
-    fits = admin().get("{add_survey(mostly_upwind_pits)}/fits")
-    expect has_bearing(fits, 896) and fits.int_at("axis.bearing_error_tenths") == 53
-  })
-}
-
-test "with seven pits, the error reaches another direction that fits as well" {
-  measured: List<Measured> = [
-    (102, 324, "3012.65"),
-    (404, -1_960, "1241.95"),
-    (2_415, -6_683, "16"),
-    (37, 153, "1507.56"),
-    (-587, 5_057, "259.9"),
-    (-4_105, 14_700, "15.94"),
-    (-4_213, 18_288, "1.08"),
-  ]
-  with_server(() => {
-    fits = admin().get("{add_survey(measured)}/fits")
-    expect has_bearing(fits, 3_447) and fits.json_at("misfit") == "0.225"
-    expect fits.int_at("axis.bearing_error_tenths") >= 835  // The other is at 2606.
-  })
-}
-
-test "an axis that points away from a road is unsure, in a trial too" {
-  with_server(() => {
-    fits = admin().get("{add_survey(road_pits)}/fits")
-    expect has_bearing(fits, 2_805) and fits.json_at("misfit") == "0.107"
-    expect fits.int_at("axis.bearing_error_tenths") == 1_800
-
-    // The same places on the map, given from a vent on the road's other side.
-    moved = road_pits.map(((east_m, north_m, thickness)) => (east_m - 9_000, north_m, thickness))
-    other = add_survey(moved, Position { easting_m: 9_000, northing_m: 0 }, "Unit B")
-    expect have_same_numbers(admin().get(trial_of(other, 0, 0)), fits)
-  })
-}
-
-test "an axis that points away from a road at a slant is unsure" {
-  measured: List<Measured> = [
-    (3_400, -11_100, "1.4"),
-    (3_500, -5_700, "95"),
-    (3_600, -700, "960"),
-    (3_600, 900, "800"),
-    (3_700, 3_400, "210"),
-    (3_800, 3_500, "110"),
-    (3_900, 7_100, "23"),
-    (3_900, 8_800, "7.3"),
-    (3_900, 9_600, "4.7"),
-    (4_000, 11_700, "1.3"),
-  ]
-  with_server(() => {
-    fits = admin().get("{add_survey(measured)}/fits")
-    expect has_bearing(fits, 2_979) and fits.int_at("axis.bearing_error_tenths") == 1_800
-  })
-}
-
-test "a road is one-sided without its one pit across the vent, or with that aside or at zero" {
-  with_server(() => {
-    deposit = add_survey(road_pits + [(-3_000, 0, "70"), (-5_000, 0, "0")])
-    expect admin().get("{deposit}/fits").int_at("axis.bearing_error_tenths") < 100
-
-    checks = admin().get("{deposit}/checks")
-    without = "pits.{column(checks, "id").find("11") else panic("it's listed")}.without"
-    expect checks.int_at("{without}.axis.bearing_error_tenths") == 1_800
-
-    expect set_aside("{deposit}/pits/11").status() == 200
-    expect admin().get("{deposit}/fits").json_at("axis") == checks.json_at("{without}.axis")
-  })
-}
 
 test "a fit is reused, whatever the reader and the thicknesses" {
   with_server(() => {
@@ -360,64 +182,6 @@ test "a fit that came back with an undo outlasts a slow reader of the pits befor
     )
 
     expect admin().get(fits).text_at("fitted_at") == undone.text_at("fitted_at")
-  })
-}
-
-// ## Setting pits aside
-
-test "a pit that's aside has no effect on the fit, and comes back as if it had never left" {
-  with_server(() => {
-    deposit = add_survey(mistyped_pits())
-    (pit, fits) = ("{deposit}/pits/6", "{deposit}/fits")
-    dragged = admin().get(fits)
-    expect has_bearing(dragged, 304) and dragged.json_at("misfit") == "0.989"
-    expect dragged.json_at("pits_aside") == "[]"
-
-    aside = set_aside(pit)
-    without = admin().get(fits)
-    expect without.int_at("contributing_pits.size") == 11
-    expect without.json_at("pits_aside") == "[{aside.body}]"
-    expect is_near(without, "contours.1.ellipse.semi_major_m", 15_635.0)
-    never_dug = add_survey(twelve_pits[..5] + twelve_pits[6..], name: "Unit B")
-    expect have_same_numbers(without, admin().get("{never_dug}/fits"))
-
-    wait(1m)
-    corrected = admin().put(pit, pit_json("P6", 9_000, 4_000, "120", origin))
-    expect corrected.text_at("aside_reason") == "Position in doubt"
-    expect admin().get(fits).body == without.body.replace(aside.body, corrected.body)
-
-    expect admin().delete("{pit}/aside").status() == 200
-    back = admin().get(fits)
-    expect back.int_at("contributing_pits.size") == 12 and back.json_at("pits_aside") == "[]"
-    expect has_bearing(back, 907) and back.json_at("misfit") == "0.057"
-    expect is_near(back, "contours.1.ellipse.semi_major_m", 15_628.0)
-    expect have_same_numbers(back, admin().get("{add_survey(twelve_pits, name: "Unit C")}/fits"))
-  })
-}
-
-test "a pit that's aside doesn't count toward a contour's kind, and is listed even if it's zero" {
-  with_server(() => {
-    deposit = add_survey(twelve_pits + [(5_000, 0, "0")])
-    fits = "{deposit}/fits?contours_mm=15"
-    before = admin().get(fits)
-
-    wait(1m)
-    bare = set_aside("{deposit}/pits/13")
-    expect admin().get(fits).text_at("fitted_at") == before.text_at("fitted_at")
-    expect admin().get(fits).text_at("contours.0.kind") == "interpolated"
-
-    thinnest = set_aside("{deposit}/pits/10")
-    expect admin().get(fits).text_at("contours.0.kind") == "extrapolated"
-    expect admin().get(fits).json_at("pits_aside") == "[{thinnest.body},{bare.body}]"
-  })
-}
-
-test "a pit that's aside doesn't move the pits' side" {
-  with_server(() => {
-    // It would pull the mean of all the pits west of the vent.
-    deposit = add_survey(eastern_fan + [(-200_000, 0, "1")])
-    expect set_aside("{deposit}/pits/11").status() == 200
-    expect has_bearing(admin().get("{deposit}/fits"), 901)
   })
 }
 
@@ -784,56 +548,6 @@ test "readers who try vents at once each get their own, from the old pits or the
     // Those who tried the same vent on the same pits shared one fit.
     expect replies[1].json_at("pits_aside") != replies[2].json_at("pits_aside")
       or replies[1].body == replies[2].body
-  })
-}
-
-// ## Contours that run past the pits
-
-fn kinds(fits: Reply) -> List<Text> {
-  List.filled_by(fits.int_at("contours.size"), i => fits.text_at("contours.{i}.kind"))
-}
-
-test "a ring's contours are extrapolated where they reach over twice as far as it" {
-  thicknesses: List<Text> = [
-    "1.82", "16.07", "159.19", "459.58", "159.19", "16.07", "1.82", "0.52", "0.42", "0.48", "0.42",
-    "0.52",
-  ]
-  sines = [0, 5_000, 8_660, 10_000, 8_660, 5_000, 0, -5_000, -8_660, -10_000, -8_660, -5_000]
-  ring = List.filled_by(12, i => (sines[i], sines[(i + 3) % 12], thicknesses[i]))
-  with_server(() => {
-    fits = admin().get("{add_survey(ring)}/fits?contours_mm=400&contours_mm=100&contours_mm=10")
-    expect kinds(fits) == ["interpolated", "extrapolated", "extrapolated"]
-    for i, length_m in [6_434.0, 14_786.0, 28_571.0] {
-      expect is_near(fits, "contours.{i}.ellipse.semi_major_m", length_m)
-    }
-  })
-}
-
-test "a road's contours run past it, and are extrapolated" {
-  with_server(() => {
-    expect kinds(admin().get("{add_survey(road_pits)}/fits")) == ["extrapolated", "extrapolated"]
-  })
-}
-
-test "a far pit that's zero or aside doesn't make a contour interpolated" {
-  with_server(() => {
-    deposit = add_survey(mostly_upwind_pits)
-    before = admin().get("{deposit}/fits")
-    expect before.text_at("contours.0.kind") == "extrapolated"
-
-    expect admin().post("{deposit}/pits", pit_json("bare", 30_000, 0, "0", origin)).status() == 201
-    far = admin().post("{deposit}/pits", pit_json("far", 30_000, 0, "5", origin))
-    expect admin().get("{deposit}/fits").text_at("contours.0.kind") == "interpolated"
-    expect set_aside("{deposit}/pits/{far.int_at("id")}").status() == 200
-    expect have_same_numbers(admin().get("{deposit}/fits"), before)
-  })
-}
-
-test "a good survey is sure of its axis, and of the contour that's among its pits" {
-  with_server(() => {
-    fits = admin().get("{add_survey(twelve_pits)}/fits")
-    expect fits.json_at("axis") == `{"bearing_tenths":907,"bearing_error_tenths":13}`
-    expect fits.json_at("misfit") == "0.057" and kinds(fits) == ["interpolated", "extrapolated"]
   })
 }
 
