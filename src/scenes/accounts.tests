@@ -1,11 +1,13 @@
 // Tokens, and what each role may do.
-import keys
+import keys { KeyChecks }
 import server/access_test { Customer }
 import server/scenarios
-import ./helpers { add_account, admin, dig, pit_json, post_deposit, set_aside, with_server }
+import ./helpers {
+  add_account, admin, dig, pit_json, post_deposit, set_aside, with_server, with_token,
+}
 
 with scenarios
-with Keys, keys.KeyChecks = helpers.secrets()
+with Keys, KeyChecks = helpers.secrets()
 
 test "only staff hand out tokens, and a new token ends the last one" {
   with_server(() => {
@@ -14,6 +16,15 @@ test "only staff hand out tokens, and a new token ends the last one" {
     expect ann.post("/accounts/2/token", "").status() == 403
     expect admin().post("/accounts/2/token", "").status() == 201
     expect post_deposit(ann, "Unit B").status() == 401
+  })
+}
+
+test "a token for the admin's account is a second one, and ADMIN_TOKEN still signs in" {
+  with_server(() => {
+    issued = admin().post("/accounts/1/token", "")
+    expect issued.status() == 201
+    expect with_token("second", issued.text_at("token")).get("/deposits").status() == 200
+    expect admin().get("/deposits").status() == 200
   })
 }
 

@@ -1,5 +1,5 @@
 // Which way the axis points, and how sure it is.
-import keys
+import keys { KeyChecks }
 import server/scenarios { wait }
 import ../measures { Position }
 import ./helpers {
@@ -9,7 +9,7 @@ import ./helpers {
 import ./surveys { Measured, eastern_fan, mostly_upwind_pits, origin, road_pits, usual_vent }
 
 with scenarios
-with Keys, keys.KeyChecks = helpers.secrets()
+with Keys, KeyChecks = helpers.secrets()
 
 // ## The pits' side
 
@@ -106,6 +106,24 @@ test "with seven pits, the error reaches another direction that fits as well" {
     fits = admin().get("{add_survey(measured)}/fits")
     expect has_bearing(fits, 3_447) and fits.json_at("misfit") == "0.225"
     expect fits.int_at("axis.bearing_error_tenths") >= 835  // The other is at 2606.
+  })
+}
+
+test "the error also reaches a direction that fits somewhat worse than about as good" {
+  measured: List<Measured> = [
+    (8_600, 6_200, "48"),
+    (1_600, -3_300, "190"),
+    (900, -2_600, "260"),
+    (1_200, -1_600, "990"),
+    (2_300, -1_000, "930"),
+    (6_300, 5_100, "82"),
+    (200, 600, "1200"),
+  ]
+  with_server(() => {
+    // The other is at 2632, and is worse by about 2.5 times the scatter's square.
+    fits = admin().get("{add_survey(measured)}/fits")
+    expect fits.json_at("axis") == `{"bearing_tenths":924,"bearing_error_tenths":1708}`
+    expect fits.json_at("misfit") == "0.106"
   })
 }
 

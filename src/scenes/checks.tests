@@ -1,12 +1,12 @@
 // The checks of how well each pit agrees with the rest. reuse.tests has their reuse.
-import keys
+import keys { KeyChecks }
 import server/scenarios { Reply, anonymous, wait }
 import ../measures { Position }
 import ./helpers { add_account, add_survey, admin, column, pit_json, set_aside, with_server }
 import ./surveys { Measured, eastern_fan, mistyped_pits, origin, twelve_pits }
 
 with scenarios
-with Keys, keys.KeyChecks = helpers.secrets()
+with Keys, KeyChecks = helpers.secrets()
 
 fn suspects(checks: Reply) -> List<Text> {
   ids = column(checks, "id")
@@ -113,6 +113,21 @@ test "with just the required pits none is tried, and with fewer the checks answe
       expect admin().get("{deposit}/{route}").body
         == `{"status":"needs_pits","more_pits_needed":1,"required_pits":6}`
     }
+  })
+}
+
+test "the checks go by the number of pits that their deposit requires" {
+  with_server(() => {
+    checks = [11, 12, 13].map(required => {
+      rest = "\"contours_mm\":[100,10],\"required_pits\":{required}"
+      admin().get("{add_survey(twelve_pits, name: "Unit {required}", rest: rest)}/checks")
+    })
+
+    scores = column(checks[0], "score")
+    expect scores.size == 12
+      and scores.all(shown => shown.to_float() is some(score) and score <= 0.6)
+    expect column(checks[1], "score") == List<Text>.filled(12, "null")
+    expect checks[2].body == `{"status":"needs_pits","more_pits_needed":1,"required_pits":13}`
   })
 }
 

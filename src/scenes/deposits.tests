@@ -1,12 +1,12 @@
 // Adding deposits and reading them.
-import keys
+import keys { KeyChecks }
 import server/scenarios { anonymous }
 import ./helpers {
   add_account, add_deposit, admin, dig, pit_json, post_deposit, text_of, with_server,
 }
 
 with scenarios
-with Keys, keys.KeyChecks = helpers.secrets()
+with Keys, KeyChecks = helpers.secrets()
 
 test "a volcanologist adds a deposit, under a name of its own" {
   with_server(() => {

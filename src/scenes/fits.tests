@@ -1,14 +1,14 @@
 // A deposit's fits: which pits count, and the contours. axis.tests has the axis.
-import keys
+import keys { KeyChecks }
 import server/scenarios { Reply, anonymous, wait }
 import ./helpers {
   add_account, add_deposit, add_survey, admin, dig, has_bearing, have_same_numbers, is_near,
-  pit_json, post_deposit, set_aside, with_server,
+  pit_json, post_deposit, set_aside, trial_of, with_server,
 }
-import ./surveys { mistyped_pits, mostly_upwind_pits, origin, road_pits, twelve_pits }
+import ./surveys { Measured, mistyped_pits, mostly_upwind_pits, origin, road_pits, twelve_pits }
 
 with scenarios
-with Keys, keys.KeyChecks = helpers.secrets()
+with Keys, KeyChecks = helpers.secrets()
 
 // ## Which pits count
 
@@ -31,6 +31,22 @@ test "a deposit is fitted only while it has enough pits above zero" {
     expect admin().put("{deposit}/pits/{ids[0]}", pit_json("P0", -1_600, 0, "0")).status() == 200
     expect admin().delete("{deposit}/pits/{ids[1]}").status() == 204
     expect admin().get(fits).int_at("more_pits_needed") == 2
+  })
+}
+
+test "two pits that differ only in their labels both count" {
+  measured: List<Measured> = [
+    (1_600, 0, "100"),
+    (-400, 0, "100"),
+    (600, 500, "100"),
+    (3_200, 0, "10"),
+    (1_200, 1_000, "10"),
+    (1_200, 1_000, "10"),
+  ]
+  with_server(() => {
+    fits = admin().get("{add_survey(measured)}/fits")
+    expect fits.text_at("status") == "fitted" and fits.int_at("contributing_pits.size") == 6
+    expect fits.json_at("axis") == `{"bearing_tenths":1202,"bearing_error_tenths":893}`
   })
 }
 
@@ -70,6 +86,11 @@ fn kinds(fits: Reply) -> List<Text> {
   List.filled_by(fits.int_at("contours.size"), i => fits.text_at("contours.{i}.kind"))
 }
 
+// Returns one length of each contour's ellipse, as JSON.
+fn lengths(fits: Reply, name: Str) -> List<Text> {
+  List.filled_by(fits.int_at("contours.size"), i => fits.json_at("contours.{i}.ellipse.{name}"))
+}
+
 test "a researcher gets the axis, and ellipses at the deposit's thicknesses or their own" {
   with_server(() => {
     (deposit, bo) = (add_deposit("Unit A"), add_account("bo", :researcher))
@@ -96,6 +117,35 @@ test "a researcher gets the axis, and ellipses at the deposit's thicknesses or t
   })
 }
 
+test "a deposit may have no contours of its own" {
+  with_server(() => {
+    fits = "{add_survey(twelve_pits, rest: `"contours_mm":[]`)}/fits"
+    (usual, own) = (admin().get(fits), admin().get("{fits}?contours_mm=100"))
+    expect usual.int_at("axis.bearing_tenths") == 907 and usual.json_at("contours") == "[]"
+    expect lengths(own, "semi_major_m") == ["9087.000"]
+  })
+}
+
+test "contours that would round to the same ellipse are each a meter larger" {
+  with_server(() => {
+    query = "contours_mm=1000.02&contours_mm=1000.01&contours_mm=1000"
+    fits = admin().get("{add_survey(twelve_pits)}/fits?{query}")
+    expect lengths(fits, "semi_major_m") == ["2210.000", "2211.000", "2212.000"]
+    expect lengths(fits, "center_downwind_m") == ["1558.050", "1558.755", "1559.460"]
+  })
+}
+
+test "a deposit that doesn't thin is fitted, with no ellipse that's thicker or much thinner" {
+  flat: List<Measured> = twelve_pits.map(((east_m, north_m, _)) => (east_m, north_m, "50"))
+  with_server(() => {
+    fits = admin().get("{add_survey(flat, rest: `"contours_mm":[60,0.01]`)}/fits")
+    expect fits.text_at("status") == "fitted"
+    expect fits.json_at("contours")
+      == `[{"thickness_mm":60.00,"kind":"too_thick","ellipse":null,"center":null},`
+        + `{"thickness_mm":0.01,"kind":"too_wide","ellipse":null,"center":null}]`
+  })
+}
+
 test "a good survey is sure of its axis, and of the contour that's among its pits" {
   with_server(() => {
     fits = admin().get("{add_survey(twelve_pits)}/fits")
@@ -104,19 +154,34 @@ test "a good survey is sure of its axis, and of the contour that's among its pit
   })
 }
 
-test "a ring's contours are extrapolated where they reach over twice as far as it" {
+// Twelve pits 10 km from the vent, at every 30 degrees from north.
+fn ring_pits() -> List<Measured> {
   thicknesses: List<Text> = [
     "1.82", "16.07", "159.19", "459.58", "159.19", "16.07", "1.82", "0.52", "0.42", "0.48", "0.42",
     "0.52",
   ]
   sines = [0, 5_000, 8_660, 10_000, 8_660, 5_000, 0, -5_000, -8_660, -10_000, -8_660, -5_000]
-  ring = List.filled_by(12, i => (sines[i], sines[(i + 3) % 12], thicknesses[i]))
+  List.filled_by(12, i => (sines[i], sines[(i + 3) % 12], thicknesses[i]))
+}
+
+test "a ring's contours are extrapolated where they reach over twice as far as it" {
   with_server(() => {
-    fits = admin().get("{add_survey(ring)}/fits?contours_mm=400&contours_mm=100&contours_mm=10")
+    fits =
+      admin().get("{add_survey(ring_pits())}/fits?contours_mm=400&contours_mm=100&contours_mm=10")
     expect kinds(fits) == ["interpolated", "extrapolated", "extrapolated"]
     for i, length_m in [6_434.0, 14_786.0, 28_571.0] {
       expect is_near(fits, "contours.{i}.ellipse.semi_major_m", length_m)
     }
+  })
+}
+
+test "a trial's contours go by how far the pits are from the trial's vent" {
+  with_server(() => {
+    // The first reaches 21,049 m. The furthest pit is 12 km from this vent, and 10 from its own.
+    path = trial_of(add_survey(ring_pits()), -2_000, 0)
+    trial = admin().get("{path}&contours_mm=200&contours_mm=100")
+    expect lengths(trial, "semi_major_m") == ["11390.000", "15675.000"]
+    expect kinds(trial) == ["interpolated", "extrapolated"]
   })
 }
 

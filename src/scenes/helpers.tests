@@ -36,11 +36,13 @@ pub fn add_account(name: Str, role: Role) -> TestClient {
 
 // ## Requests
 
+const usual_contours: Str = `"contours_mm":[100,10]`
+
 // `rest` is the JSON of the fields after the name and the vent.
 pub fn post_deposit(
   client: TestClient,
   name: Str,
-  rest: Str = `"contours_mm":[100,10]`,
+  rest: Str = usual_contours,
   vent: Position = usual_vent,
 ) -> Reply {
   client.post("/deposits", "\{\"name\":{json.quote(name)},\"vent\":{json.encode(vent)},{rest}}")
@@ -78,8 +80,13 @@ pub fn dig(deposit: Str, from: Int = 0, to: Int = 8) -> List<Int> {
 }
 
 // Adds a deposit with these pits, and returns its path.
-pub fn add_survey(measured: [Measured], vent: Position = origin, name: Str = "Unit A") -> Text {
-  deposit = "/deposits/{post_deposit(admin(), name, vent: vent).int_at("id")}"
+pub fn add_survey(
+  measured: [Measured],
+  vent: Position = origin,
+  name: Str = "Unit A",
+  rest: Str = usual_contours,
+) -> Text {
+  deposit = "/deposits/{post_deposit(admin(), name, rest, vent).int_at("id")}"
   for i, (east_m, north_m, thickness) in measured {
     expect admin()
         .post("{deposit}/pits", pit_json("P{i + 1}", east_m, north_m, thickness, vent))

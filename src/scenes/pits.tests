@@ -1,12 +1,12 @@
 // Recording pits and changing them.
-import keys
+import keys { KeyChecks }
 import tasks
 import server/scenarios { anonymous, kill, start }
 import ./helpers { add_account, add_deposit, admin, dig, pit_json, set_aside, text_of, with_server }
 import ./surveys { origin }
 
 with scenarios
-with Keys, keys.KeyChecks = helpers.secrets()
+with Keys, KeyChecks = helpers.secrets()
 
 // ## Recording
 

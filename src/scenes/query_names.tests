@@ -1,12 +1,12 @@
 // A read under /deposits refuses the query names that it doesn't take.
-import keys
+import keys { KeyChecks }
 import url
 import server/scenarios { Reply, anonymous }
 import ./helpers { add_deposit, add_survey, admin, pit_json, trial_of, with_server, with_token }
 import ./surveys { twelve_pits }
 
 with scenarios
-with Keys, keys.KeyChecks = helpers.secrets()
+with Keys, KeyChecks = helpers.secrets()
 
 fn refuses_name(reply: Reply, name: Str) -> Bool {
   reply.status() == 400

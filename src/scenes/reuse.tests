@@ -1,6 +1,6 @@
 // When fits, trials and checks are reused, and who waits for them.
 import json
-import keys
+import keys { KeyChecks }
 import tasks
 import server/scenarios { checkpoint, day, kill, start, wait }
 import server/slots
@@ -19,7 +19,7 @@ import ./helpers {
 import ./surveys { twelve_pits, usual_vent }
 
 with scenarios
-with Keys, keys.KeyChecks = helpers.secrets()
+with Keys, KeyChecks = helpers.secrets()
 
 // ## Fits
 

@@ -1,6 +1,6 @@
 // Trying vents other than a deposit's own. reuse.tests has their reuse.
 import json
-import keys
+import keys { KeyChecks }
 import server/scenarios { anonymous, wait }
 import ../measures { Position }
 import ./helpers {
@@ -10,7 +10,7 @@ import ./helpers {
 import ./surveys { eastern_fan, mistyped_pits, origin, twelve_pits, usual_vent }
 
 with scenarios
-with Keys, keys.KeyChecks = helpers.secrets()
+with Keys, KeyChecks = helpers.secrets()
 
 test "giving the deposit's own vent is the same as giving none" {
   vent = each(origin, usual_vent)
