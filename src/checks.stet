@@ -3,11 +3,11 @@ import error
 import format { Flat }
 import json { Json }
 import ./deposits { Deposit }
-import ./fit_cache { Inputs }
 import ./measures { Position, Thickness }
 import ./pits { SavedPit }
 import ./refits { Refits }
 import ./report { Axis, Misfit, Shortfall }
+import ./reuse { Inputs }
 import ./thinning { Sample, Thinning }
 
 pub type Checks = checked(Checked) | needs_pits(Shortfall)

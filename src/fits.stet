@@ -5,11 +5,12 @@ import server/http { SignedIn }
 import server/verbs { Verbs }
 import ./checks { Checks }
 import ./deposits { Deposit }
-import ./fit_cache { Fit, Kept }
+import ./fit_job { Fit }
 import ./measures { Contours, Coordinate, Position }
 import ./pits
-import ./refits
+import ./refits { Refits }
 import ./report { Report }
+import ./reuse { Kept }
 import ./trials
 
 pub fn add_routes(edit router: http.Router<Text>) {
@@ -67,7 +68,7 @@ fn show_fits(
 
   // A trial is never recorded, or taken for the deposit's own fit. Its own vent is never a trial.
   claim never uses Db.write
-  claim before fit_cache.get(_, inputs, _) {
+  claim before reuse.get<Fit>(_, inputs, _) {
     last deposits.load returned recorded and inputs.vent == recorded.vent
   }
 
@@ -77,7 +78,7 @@ fn show_fits(
 
   // The cache is told a time before the pits were loaded.
   claim before pits.load { Clock.now called }
-  claim before fit_cache.get(_, _, at) {
+  claim before reuse.get<Fit>(_, _, at) {
     Clock.now.calls.size > 0 and Clock.now.calls[0].result == at
   }
 
@@ -95,7 +96,7 @@ fn show_fits(
   vent = chosen_vent else deposit.vent
   report.make(Deposit { ..deposit, vent }, saved_pits, contours_mm, inputs => {
     if vent == deposit.vent {
-      fit_cache.get(request, inputs, asked_at)
+      reuse.get<Fit>(request, inputs, asked_at)
     } else {
       trials.get(request, inputs, asked_at)
     }
@@ -113,16 +114,18 @@ fn show_checks(caller: SignedIn<Text>, request: http.Request, deposit_id: Int) -
 
   // The cache is told a time before the pits were loaded.
   claim before pits.load { Clock.now called }
-  claim before refits.get(_, _, at) { Clock.now.calls.size > 0 and Clock.now.calls[0].result == at }
+  claim before reuse.get<Refits>(_, _, at) {
+    Clock.now.calls.size > 0 and Clock.now.calls[0].result == at
+  }
 
   // They never cost a deposit its kept fit, or take the turn that its readers wait for.
   claim Kept<Fit>.keep never called
-  claim before fit_cache.in_turn(job, _, _) { job != "fit" }
+  claim before reuse.in_turn(job, _, _) { job != :fit }
 
   asked_at = Clock.now()
   (deposit, saved_pits) = db.snapshot(tx => {
     (deposits.load(caller, edit tx, deposit_id), pits.load(caller, edit tx, deposit_id))
   })
 
-  checks.make(deposit, saved_pits, inputs => refits.get(request, inputs, asked_at))
+  checks.make(deposit, saved_pits, inputs => reuse.get<Refits>(request, inputs, asked_at))
 }

@@ -12,11 +12,12 @@ import ./access { Role }
 import ./accounts
 import ./database
 import ./deposits
-import ./fit_cache { Fit, Kept, KeptFits }
+import ./fit_job { Fit }
 import ./fits
 import ./pits
 import ./query_names
 import ./refits { Refits }
+import ./reuse { Kept, Store }
 import ./survey
 import ./trials { Trial }
 
@@ -57,7 +58,7 @@ fn main() {
   opened.migrate<database.Migrations>()
 
   // Up to four cores serve requests. They share what's created above.
-  with Kept = KeptFits.new<Fit>(), Kept = KeptFits.new<Refits>(), Kept = KeptFits.new<Trial>() {
+  with Kept = Store.new<Fit>(), Kept = Store.new<Refits>(), Kept = Store.new<Trial>() {
     cores.each(config.core_count(port), _ => {
       with Db = opened {
         http.serve(

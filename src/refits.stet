@@ -1,8 +1,9 @@
 // Fits a deposit again without each pit in turn. A bad pit drags the fit to itself, so it shows
 // less in its own error than in how much better the rest fit without it.
 import server/http
-import ./fit_cache { Fit, Inputs, Kept, Reusable }
+import ./fit_job { Fit }
 import ./measures { Position }
+import ./reuse { Inputs, Kept, Reusable }
 import ./thinning { Sample, Thinning }
 
 // With more samples than this, only a few are left out: those that the fit misses most, and those
@@ -55,36 +56,19 @@ spec fn comes_before(vent: Position, samples: [Sample], first: Int, second: Int)
 }
 
 pub Refits is Reusable {
+  job = :check
+
   fn source(self) -> read Inputs { @inputs }
+
+  fn work_out(request: http.Request, inputs: Inputs) -> Refits { Refits(request, inputs) }
 }
 
-// `asked_at` is a time before the inputs were loaded.
-pub fn get(request: http.Request, inputs: Inputs, asked_at: Moment) -> Refits {
-  // They're never stale, and never another deposit's.
+fn Refits.new(request: http.Request, inputs: Inputs) -> Refits {
   claim if succeeds { result.inputs == inputs }
 
-  fit_cache.in_turn("check", inputs.deposit_id, () => reuse_or_refit(request, inputs, asked_at))
-}
-
-fn reuse_or_refit(request: http.Request, inputs: Inputs, asked_at: Moment) -> Refits {
-  claim if succeeds { result.inputs == inputs }
-
-  // They're reused and kept by the same rules as a fit.
-  claim before http.Request.compute { last Kept<Refits>.find(inputs) returned none }
-  claim if succeeds { Kept<Refits>.keep(result, asked_at, _) called }
-  claim before Kept<Refits>.keep(_, _, now) { last Clock.now returned now }
-
-  refits = Kept<Refits>.find(inputs) else work_out(request, inputs)
-  Kept<Refits>.keep(refits, asked_at, Clock.now())
-  refits
-}
-
-fn work_out(request: http.Request, inputs: Inputs) -> Refits {
-  claim if succeeds { result.inputs == inputs }
-
-  // This doesn't call `fit_cache.get`. That would take the turn that the fits' readers wait for,
+  // This doesn't call `reuse.get`. That would take the turn that the fits' readers wait for,
   // and keeping a new fit could push out one that an undo is about to bring back.
-  fit = Kept<Fit>.find(inputs) else fit_cache.work_out(request, inputs)
+  fit = Kept<Fit>.find(inputs) else Fit(request, inputs)
   whole = fit.thinning
 
   // Each refit is computed by itself, since one `compute` of them all could pass the CPU limit.

@@ -4,9 +4,10 @@ import json { Json }
 import ./bearing { Bearing }
 import ./contours { Contour, are_nested, has_no_gap }
 import ./deposits { Deposit }
-import ./fit_cache { Fit, Inputs }
+import ./fit_job { Fit }
 import ./measures { Contours, Position }
 import ./pits { SavedPit }
+import ./reuse { Inputs }
 import ./thinning { Sample, Thinning }
 
 pub type Report = fitted(Fitted) | needs_pits(Shortfall)

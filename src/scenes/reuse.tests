@@ -7,10 +7,10 @@ import server/slots
 import server/test_db
 import ../contours
 import ../database
-import ../fit_cache
 import ../main
 import ../measures { Position }
 import ../pits
+import ../reuse { Job }
 import ../thinning { Sample }
 import ./helpers {
   add_account, add_deposit, add_survey, admin, column, dig, has_bearing, is_near, pit_json,
@@ -308,70 +308,52 @@ test "readers who try vents at once each get their own, from the old pits or the
 
 // ## Waiting
 
-// A fit takes no simulated time, so a task beside the server stands in for a slow one. It holds the
-// first deposit's turn at this job from the start.
-fn serve_with_slow_fit(fit_time: Duration, job: Str = "fit") -> u8 {
+// A fit takes no simulated time, so a task beside the server stands in for a slow job. It holds the
+// first deposit's turn at that job from the start.
+fn serve_with_slow_job(job: Job, job_time: Duration) -> u8 {
   with slots.Slots = slots.SlotTable.new() {
     (exit_code, _) = tasks.all(main.main, () => {
-      _ = fit_cache.in_turn(job, 1, () => tasks.sleep(fit_time)) catch _ {
-        panic("the turn is free")
-      }
+      _ = reuse.in_turn(job, 1, () => tasks.sleep(job_time)) catch _ { panic("the turn is free") }
     })
 
     exit_code
   }
 }
 
-test "a reader waits 20 s for a deposit that's being fitted, and nobody else waits" {
-  (fit_time, status, waited) = each((19s, 200, 19s), (25s, 503, 20s))
-  began = Clock.monotonic()
-  test_db.run(() => serve_with_slow_fit(fit_time), database.Migrations.steps, () => {
-    (unit_a, unit_b) = (add_deposit("Unit A"), add_deposit("Unit B"))
-    _ = (dig(unit_a), dig(unit_b))
-    expect admin().get("{unit_b}/fits").status() == 200
-    expect admin().get(trial_of(unit_a, 0, 0)).status() == 200
-    expect Clock.monotonic() - began < 1s
-
-    patient = admin().with_timeout(1m)
-    expect patient.get("{unit_a}/fits").status() == status
-    expect waited <= Clock.monotonic() - began < waited + 1s
-    expect patient.get("{unit_a}/fits").int_at("axis.bearing_tenths") == 2_700
-  })
+fn path_of(job: Job, deposit: Str) -> Text {
+  match job {
+    :fit => "{deposit}/fits"
+    :trial => trial_of(deposit, 0, 0)
+    :check => "{deposit}/checks"
+  }
 }
 
-test "only the readers of a deposit's checks wait for them, and for 20 s" {
-  (check_time, status, waited) = each((19s, 200, 19s), (25s, 503, 20s))
+test "a reader waits 20 s for the same job on the same deposit, and nobody else waits" {
+  slow = each(Job.all)
+  (job_time, status, waited) = each((19s, 200, 19s), (25s, 503, 20s))
   began = Clock.monotonic()
-  test_db.run(() => serve_with_slow_fit(check_time, "check"), database.Migrations.steps, () => {
+  test_db.run(() => serve_with_slow_job(slow, job_time), database.Migrations.steps, () => {
     (unit_a, unit_b) = (add_deposit("Unit A"), add_deposit("Unit B"))
     _ = (dig(unit_a), dig(unit_b))
-    expect admin().get("{unit_a}/fits").status() == 200
-    expect admin().get("{unit_b}/checks").status() == 200
-    expect Clock.monotonic() - began < 1s
-
-    patient = admin().with_timeout(1m)
-    expect patient.get("{unit_a}/checks").status() == status
-    expect waited <= Clock.monotonic() - began < waited + 1s
-    expect patient.get("{unit_a}/checks").text_at("status") == "checked"
-  })
-}
-
-test "only a deposit's other trials wait for one, and for 20 s" {
-  (trial_time, status, waited) = each((19s, 200, 19s), (25s, 503, 20s))
-  began = Clock.monotonic()
-  test_db.run(() => serve_with_slow_fit(trial_time, "trial"), database.Migrations.steps, () => {
-    (unit_a, unit_b) = (add_deposit("Unit A"), add_deposit("Unit B"))
-    _ = (dig(unit_a), dig(unit_b))
-    own_vent = trial_of(unit_a, usual_vent.easting_m, usual_vent.northing_m)
-    for path in ["{unit_a}/fits", own_vent, "{unit_a}/checks", trial_of(unit_b, 0, 0)] {
-      expect admin().get(path).status() == 200
+    for job in Job.all {
+      expect admin().get(path_of(job, unit_b)).status() == 200
+      if job != slow { expect admin().get(path_of(job, unit_a)).status() == 200 }
     }
 
+    // Giving the deposit's own vent isn't a trial.
+    own_vent = trial_of(unit_a, usual_vent.easting_m, usual_vent.northing_m)
+    if slow != :fit { expect admin().get(own_vent).status() == 200 }
     expect Clock.monotonic() - began < 1s
 
     patient = admin().with_timeout(1m)
-    expect patient.get(trial_of(unit_a, 0, 0)).status() == status
+    expect patient.get(path_of(slow, unit_a)).status() == status
     expect waited <= Clock.monotonic() - began < waited + 1s
-    expect patient.get(trial_of(unit_a, 0, 0)).text_at("status") == "fitted"
+
+    again = patient.get(path_of(slow, unit_a))
+    match slow {
+      :fit => expect again.int_at("axis.bearing_tenths") == 2_700
+      :trial => expect again.text_at("status") == "fitted"
+      :check => expect again.text_at("status") == "checked"
+    }
   })
 }
