@@ -1,5 +1,6 @@
 // The routes for a deposit's fits, and for the checks of its pits.
 import error
+import format
 import server/db { Db }
 import server/http { SignedIn }
 import server/verbs { Verbs }
@@ -7,20 +8,21 @@ import ./checks { Checks }
 import ./deposits { Deposit }
 import ./fit_job { Fit }
 import ./measures { Contours, Coordinate, Position }
-import ./pits
+import ./pits { SavedPit }
 import ./refits { Refits }
 import ./report { Report }
 import ./reuse { Kept }
 import ./trials
 
 pub fn add_routes(edit router: http.Router<Text>) {
-  // A large fit takes a second of CPU time. With a time limit of its own, the route isn't held to a
-  // request's usual 250 ms when the server is busy.
+  // A large fit can take seconds of CPU time, above all in a trial that's far from the pits. With a
+  // time limit of its own, the route isn't held to a request's usual 250 ms when the server is
+  // busy.
   router.with(http.Options { time_limit: 1m }, group => {
     group.read("GET /deposits/:deposit_id/fits", show_fits)
 
-    // Checks can take ten times as long. A request gets 500 once it has used 40 times its `cpu`, so
-    // that has to come to more than the minute.
+    // Checks take a fit for each pit that they try, so they may need much of the minute. A request
+    // gets 500 once it has used 40 times its `cpu`, so that has to come to more than the minute.
     group.with(http.Options { cpu: 2s }, slower => {
       slower.read("GET /deposits/:deposit_id/checks", show_checks)
     })
@@ -36,6 +38,9 @@ data Chosen {
 
 // An empty coordinate is refused, or a mistaken trial could be answered with the deposit's own fit.
 Chosen is http.Query { null_is_none = false }
+
+// The names of `Chosen`'s fields. query_names.stet refuses any other.
+pub const chosen_names: List<Text> = format.names_of<Chosen, http.InQuery>().map(name => Text(name))
 
 fn Chosen.vent(self) -> Position? {
   if @vent_easting_m is none and @vent_northing_m is none { return none }
@@ -76,7 +81,7 @@ fn show_fits(
     last deposits.load returned recorded and inputs.vent != recorded.vent
   }
 
-  // The cache is told a time before the pits were loaded.
+  // Reuse is told a time before the pits were loaded.
   claim before pits.load { Clock.now called }
   claim before reuse.get<Fit>(_, _, at) {
     Clock.now.calls.size > 0 and Clock.now.calls[0].result == at
@@ -85,13 +90,7 @@ fn show_fits(
   claim before trials.get(_, _, at) { Clock.now.calls.size > 0 and Clock.now.calls[0].result == at }
 
   chosen_vent = chosen.vent()
-  asked_at = Clock.now()
-
-  // The snapshot ends before the fit begins, so a slow fit doesn't hold a database connection.
-  (deposit, saved_pits) = db.snapshot(tx => {
-    (deposits.load(caller, edit tx, deposit_id), pits.load(caller, edit tx, deposit_id))
-  })
-
+  Loaded { deposit, saved_pits, asked_at } = load(caller, deposit_id)
   contours_mm = if chosen.contours_mm.is_empty() { deposit.contours_mm } else { chosen.contours_mm }
   vent = chosen_vent else deposit.vent
   report.make(Deposit { ..deposit, vent }, saved_pits, contours_mm, inputs => {
@@ -112,7 +111,7 @@ fn show_checks(caller: SignedIn<Text>, request: http.Request, deposit_id: Int) -
 
   claim if succeeds { checks.make returned result }
 
-  // The cache is told a time before the pits were loaded.
+  // Reuse is told a time before the pits were loaded.
   claim before pits.load { Clock.now called }
   claim before reuse.get<Refits>(_, _, at) {
     Clock.now.calls.size > 0 and Clock.now.calls[0].result == at
@@ -122,10 +121,18 @@ fn show_checks(caller: SignedIn<Text>, request: http.Request, deposit_id: Int) -
   claim Kept<Fit>.keep never called
   claim before reuse.in_turn(job, _, _) { job != :fit }
 
+  Loaded { deposit, saved_pits, asked_at } = load(caller, deposit_id)
+  checks.make(deposit, saved_pits, inputs => reuse.get<Refits>(request, inputs, asked_at))
+}
+
+data Loaded { deposit: Deposit, saved_pits: List<SavedPit>, asked_at: Moment }
+
+// The snapshot ends before any fit begins, so a slow fit doesn't hold a database connection.
+fn load(caller: SignedIn<Text>, deposit_id: Int) -> Loaded {
   asked_at = Clock.now()
   (deposit, saved_pits) = db.snapshot(tx => {
     (deposits.load(caller, edit tx, deposit_id), pits.load(caller, edit tx, deposit_id))
   })
 
-  checks.make(deposit, saved_pits, inputs => reuse.get<Refits>(request, inputs, asked_at))
+  Loaded { deposit, saved_pits, asked_at }
 }

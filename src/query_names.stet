@@ -3,12 +3,13 @@
 import error
 import url
 import server/http
+import ./fits
 
 // A read under /deposits takes no names unless it's listed here.
 fn is_taken(route: Str, name: Str) -> Bool {
   match route {
     "/deposits" => name is "limit" | "after"
-    "/deposits/:deposit_id/fits" => name is "contours_mm" | "vent_easting_m" | "vent_northing_m"
+    "/deposits/:deposit_id/fits" => fits.chosen_names.has(name)
     else => false
   }
 }
