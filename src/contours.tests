@@ -1,4 +1,5 @@
 import math { tau }
+import ./made_up { above_zero }
 import ./measures { Millimeters }
 
 const vent = Position { easting_m: 1_000, northing_m: 2_000 }
@@ -87,7 +88,7 @@ test "contours a hundredth of a millimeter apart don't touch on the map" {
 type Samples = List<Sample> where 1 <= it.size <= 8
 
 test "any pits give contours that nest on the map" (drawn: Samples, thicknesses: List<Thickness>) {
-  samples = thinning.above_zero(drawn)
+  samples = above_zero(drawn)
   var chosen =
     (thicknesses + samples.map(sample => sample.thickness_mm)).filter(mm => mm > 0).sorted()
   chosen.dedup()
