@@ -3,12 +3,12 @@ import error
 import format { Flat }
 import json { Json }
 import ./deposits { Deposit }
-import ./measures { Position, Thickness }
+import ./measures { Position, Sample, Thickness }
 import ./pits { SavedPit }
 import ./refits { Refits }
 import ./report { Axis, Misfit, Shortfall }
 import ./reuse { Inputs }
-import ./thinning { Sample, Thinning }
+import ./thinning { Thinning }
 
 pub type Checks = checked(Checked) | needs_pits(Shortfall)
 pub Checks is Json { tag = :member("status") }

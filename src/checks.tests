@@ -21,10 +21,7 @@ test "a pit of zero is suspect where the fit has more than the thinnest pit, eve
 }
 
 fn fit_to(thicknesses: [Thickness]) -> Thinning {
-  thinning.fit(vent, thicknesses.map(thickness_mm => thinning.Sample {
-    position: vent,
-    thickness_mm,
-  }))
+  thinning.fit(vent, thicknesses.map(thickness_mm => Sample { position: vent, thickness_mm }))
 }
 
 test "a score is the root of the fall in scatters, or 0 if there's no fall" {

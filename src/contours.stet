@@ -2,8 +2,8 @@
 import json { Json }
 import ./bearing { Bearing }
 import ./ellipses { Ellipse, Meters, lies_inside }
-import ./measures { Contours, Position, Thickness }
-import ./thinning { Extent, Sample, Thinning }
+import ./measures { Contours, Position, Sample, Thickness }
+import ./thinning { Extent, Thinning }
 
 // An extrapolated contour is thicker or thinner than every pit that contributed, or reaches over
 // twice as far from the vent as any. The last two kinds have no ellipse.

@@ -1,8 +1,10 @@
+import ./sides
+
 // Each fit is a bearing and a squared error. With a scatter of 0.5, one is about as good as the
 // first, which is the closest, if its error is larger by at most 0.25.
 fn settle(fits: [(Bearing, SquaredError)], side: Bearing?) -> (Int, Int) {
   found = fits.map(((toward, squared_error)) => Candidate { bearing: toward, squared_error })
-  chosen = choose(found, 0, side, 0.5)
+  chosen = sides.choose(found, 0, side, 0.5)
   (found[chosen].bearing, spread(found, 0, chosen, 0.5))
 }
 

@@ -2,8 +2,7 @@
 import math { tau }
 import random
 import ./bearing { Bearing }
-import ./measures { Position, Thickness }
-import ./thinning { Sample }
+import ./measures { Position, Sample, Thickness }
 
 // ## Pits
 

@@ -3,8 +3,8 @@
 import json
 import server/scenarios { checkpoint, kill, start }
 import ./contours
-import ./measures { Millimeters, Position, Thickness }
-import ./thinning { Sample }
+import ./measures { Millimeters, Position, Sample, Thickness }
+import ./thinning
 import ./scenes/helpers {
   admin, pit_json, post_deposit, set_aside, times_run, trial_of, with_server,
 }

@@ -21,6 +21,9 @@ pub type Millimeters = Decimal(2)
 // It's zero where a pit was dug and none of the deposit was found.
 pub type Thickness = Millimeters where 0 <= it <= 1_000_000
 
+// A pit as a fit sees it.
+pub data Sample { position: Position, thickness_mm: Thickness }
+
 // The thicknesses at which isopachs are drawn.
 pub type Contours = List<Thickness>
   where it.size <= 100, "can't have more than 100 thicknesses",

@@ -2,9 +2,9 @@
 // less in its own error than in how much better the rest fit without it.
 import server/http
 import ./fit_job { Fit }
-import ./measures { Position }
+import ./measures { Position, Sample }
 import ./reuse { Inputs, Kept, Reusable }
-import ./thinning { Sample, Thinning }
+import ./thinning { Thinning }
 
 // With more samples than this, only a few are left out: those that the fit misses most, and those
 // furthest from the vent, since the fit bends to a pit that's far out and so hardly misses it.

@@ -5,10 +5,10 @@ import ./bearing { Bearing }
 import ./contours { Contour, are_nested, has_no_gap }
 import ./deposits { Deposit }
 import ./fit_job { Fit }
-import ./measures { Contours, Position }
+import ./measures { Contours, Position, Sample }
 import ./pits { SavedPit }
 import ./reuse { Inputs }
-import ./thinning { Sample, Thinning }
+import ./thinning { Thinning }
 
 pub type Report = fitted(Fitted) | needs_pits(Shortfall)
 pub Report is Json { tag = :member("status") }

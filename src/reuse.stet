@@ -8,8 +8,7 @@ import error
 import server/http
 import server/slots
 import ./deposits { RequiredPits }
-import ./measures { Position }
-import ./thinning { Sample }
+import ./measures { Position, Sample }
 
 pub data Inputs {
   deposit_id: Int,

@@ -1,9 +1,69 @@
-// Tells whether a survey is all on one side of its vent. Such pits can't show that the wind blew
-// away from them, however well that fits.
-import ./measures { Position, max_distance_m }
-import ./thinning { Sample }
+// Which side of the vent the pits are on, and what that says of the axis. Pits in a fan on one side
+// fit a wind either way about equally well. People dig where the ash fell, so their side settles
+// it.
+import ./bearing { Bearing }
+import ./direction { Candidate }
+import ./measures { Position, Sample, max_distance_m }
 
 part proofs/sides
+
+// Returns the direction from the vent to the pits' mean position, or none if that's the vent. The
+// sums are in whole meters, so that pits which balance give exactly zero.
+pub fn pits_side(vent: Position, samples: [Sample]) -> Bearing? {
+  east_m = samples.sum(sample => sample.position.easting_m - vent.easting_m)
+  north_m = samples.sum(sample => sample.position.northing_m - vent.northing_m)
+  if east_m == 0 and north_m == 0 { return none }
+  bearing.from_radians(F64(east_m).atan2(F64(north_m)))
+}
+
+// Whether an axis is more than 90 degrees from the pits' side. If they have no side, none is.
+pub fn points_away(axis: Bearing, side: Bearing?) -> Bool {
+  side is some(toward) and not bearing.is_within_right_angle(axis, toward)
+}
+
+// ## Choosing a fit by the side
+
+spec fn is_on_side(candidate: Candidate, side: Bearing?) -> Bool {
+  side is some(toward) and not 900 < (candidate.bearing - toward).abs() < 2_700
+}
+
+// Returns a position in `found`, as `closest` is. `scatter` is one pit's.
+pub fn choose(found: [Candidate], closest: Size, side: Bearing?, scatter: F64) -> Size {
+  require closest < found.size, scatter >= 0.0
+
+  spec about_as_good = found[closest].squared_error + scatter * scatter
+  claim result < found.size
+
+  // If a fit on the pits' side is about as good as the closest, the axis is on their side.
+  claim if any fit in found { is_on_side(fit, side) and fit.squared_error <= about_as_good } {
+    is_on_side(found[result], side)
+  }
+
+  // Their side never wins with a fit that's clearly worse.
+  claim result == closest or found[result].squared_error <= about_as_good
+
+  // The closest is only passed over if it points away, and for the best fit that doesn't.
+  claim if result != closest {
+    not is_on_side(found[closest], side)
+      and is_on_side(found[result], side)
+      and every fit in found {
+        if is_on_side(fit, side) { found[result].squared_error <= fit.squared_error }
+      }
+  }
+
+  limit = found[closest].squared_error + scatter * scatter
+  var at = closest
+  if points_away(found[closest].bearing, side) {
+    for i, fit in found {
+      if points_away(fit.bearing, side) or fit.squared_error > limit { continue }
+      if at == closest or fit.squared_error < found[at].squared_error { at = i }
+    }
+  }
+
+  at
+}
+
+// ## One-sided surveys
 
 // A straight line through the vent, given by a direction at right angles to it.
 spec data Line { east: Int, north: Int }
@@ -20,7 +80,7 @@ spec fn lie_beyond(line: Line, vent: Position, samples: [Sample]) -> Bool {
 }
 
 // Apart from any at the vent, the pits lie strictly on one side of some line through it.
-pub spec fn have_one_side(vent: Position, samples: [Sample]) -> Bool {
+pub spec fn lie_beyond_some_line(vent: Position, samples: [Sample]) -> Bool {
   any line: Line { lie_beyond(line, vent, samples) }
 }
 
@@ -42,14 +102,14 @@ fn Offset.leads(self, other: Offset) -> Bool {
   @cross(other) > 0 or @cross(other) == 0 and @dot(other) > 0
 }
 
-// If the pits have one side, the one that's furthest clockwise leads them all. The arithmetic is in
-// whole meters, so two pits on exactly opposite sides of the vent are never taken for one side.
+// If the survey is one-sided, the pit that's furthest clockwise leads them all. The arithmetic is
+// in whole meters, so two pits on exactly opposite sides of the vent are never taken for one-sided.
 pub fn is_one_sided(vent: Position, samples: [Sample]) -> Bool {
-  claim result == have_one_side(vent, samples)
+  claim result == lie_beyond_some_line(vent, samples)
 
   var edge = Offset { east: 0, north: 0 }
   for i, sample in samples {
-    // If the pits so far have one side, the edge leads them all.
+    // If the pits so far are one-sided, the edge leads them all.
     invariant is_edge(edge, vent, samples[..i])
 
     offset = Offset(vent, sample.position)

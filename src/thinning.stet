@@ -11,10 +11,8 @@ import ./bearing { Bearing }
 import ./direction { Candidate }
 import ./ellipses { Reach, Shape }
 import ./least_squares { Estimate }
-import ./measures { Contours, Millimeters, Position, Thickness, max_distance_m }
+import ./measures { Contours, Millimeters, Position, Sample, Thickness, max_distance_m }
 import ./sides
-
-pub data Sample { position: Position, thickness_mm: Thickness }
 
 pub type Thinning {
   pub readonly bearing: Bearing,
@@ -110,20 +108,21 @@ const min_noise = 0.2
 pub fn fit(vent: Position, samples: [Sample]) -> Thinning {
   require not samples.is_empty() and samples.all(sample => sample.thickness_mm > 0)
 
-  claim last direction.choose(found, closest, side, scatter) returned at
-    and side == pits_side(vent, samples)
+  claim last sides.choose(found, closest, side, scatter) returned at
+    and side == sides.pits_side(vent, samples)
     and at < found.size
     and result.bearing == found[at].bearing
     and direction.reaches_rivals(result.bearing_error, found, closest, at, scatter)
 
   // An axis that points away from a one-sided survey never looks sure.
-  claim if sides.have_one_side(vent, samples) and pits_side(vent, samples) is some(toward) {
+  claim if sides.lie_beyond_some_line(vent, samples)
+      and sides.pits_side(vent, samples) is some(toward) {
     if 900 < (result.bearing - toward).abs() < 2_700 { result.bearing_error == 1_800 }
   }
 
   scale_m = typical_distance_m(vent, samples)
   points = samples.map(sample => Point(vent, scale_m, sample))
-  side = pits_side(vent, samples)
+  side = sides.pits_side(vent, samples)
   minima = search(points, side)
   closest_at =
     minima.find_min_by(minimum => minimum.sum_of_squares) else panic("there are several starts")
@@ -131,25 +130,24 @@ pub fn fit(vent: Position, samples: [Sample]) -> Thinning {
   deviation = noise(squared_error(closest, points), points.size)
 
   var found = copy minima
-  if side is some(toward) and not bearing.is_within_right_angle(bearing_of(closest), toward) {
+  if side is some(toward) and sides.points_away(bearing_of(closest), side) {
     // In a narrow fan, every one of `search`'s starts can end up pointing away from the pits.
     start = turned(closest, toward)
     found.push(descend(start, points))
 
     // Pits in a line fit any bearing alike, so the priors alone may keep every minimum off their
     // side. The fit that points straight at them is then as good as any.
-    if direction.choose(candidates_of(found, points), closest_at, side, deviation) == closest_at {
+    if sides.choose(candidates_of(found, points), closest_at, side, deviation) == closest_at {
       found.push(descend_at_bearing(start, points))
     }
   }
 
   candidates = candidates_of(found, points)
-  chosen = direction.choose(candidates, closest_at, side, deviation)
+  chosen = sides.choose(candidates, closest_at, side, deviation)
   spread = direction.spread(candidates, closest_at, chosen, deviation)
   reported = found[chosen]
 
-  points_away =
-    side is some(toward) and not bearing.is_within_right_angle(bearing_of(reported), toward)
+  points_away = sides.points_away(bearing_of(reported), side)
   model = Model.from_unknowns(reported.unknowns)
   Thinning {
     bearing: bearing_of(reported),
@@ -239,15 +237,6 @@ fn residuals(unknowns: [Slope; unknown_count], points: [Point]) -> List<Slope> {
 // Unlike a minimum's `sum_of_squares`, this leaves out the priors.
 fn squared_error(minimum: Minimum, points: [Point]) -> F64 {
   Model.from_unknowns(minimum.unknowns).errors(points).sum(error => error * error)
-}
-
-// Returns the direction from the vent to the pits' mean position, or none if that's the vent. The
-// sums are in whole meters, so that pits which balance give exactly zero.
-fn pits_side(vent: Position, samples: [Sample]) -> Bearing? {
-  east_m = samples.sum(sample => sample.position.easting_m - vent.easting_m)
-  north_m = samples.sum(sample => sample.position.northing_m - vent.northing_m)
-  if east_m == 0 and north_m == 0 { return none }
-  bearing.from_radians(F64(east_m).atan2(F64(north_m)))
 }
 
 fn bearing_of(minimum: Minimum) -> Bearing {

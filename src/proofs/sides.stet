@@ -1,4 +1,4 @@
-// Shows that pits have one side just when the one that's furthest clockwise leads them all.
+// Shows that a survey is one-sided just when the pit that's furthest clockwise leads them all.
 part of sides
 
 spec fn rise(line: Line, offset: Offset) -> Int {
@@ -74,7 +74,7 @@ spec fn line_behind(edge: Offset) -> Line {
 
 proof fn edge_decides(edge: Offset, vent: Position, samples: [Sample]) {
   require is_edge(edge, vent, samples)
-  claim leads_all(edge, vent, samples) == have_one_side(vent, samples)
+  claim leads_all(edge, vent, samples) == lie_beyond_some_line(vent, samples)
 
   if leads_all(edge, vent, samples) {
     prove every sample in samples {

@@ -8,10 +8,10 @@ import server/test_db
 import ../contours
 import ../database
 import ../main
-import ../measures { Position }
+import ../measures { Position, Sample }
 import ../pits
 import ../reuse { Job }
-import ../thinning { Sample }
+import ../thinning
 import ./helpers {
   add_account, add_deposit, add_survey, admin, column, dig, has_bearing, is_near, pit_json,
   post_deposit, set_aside, times_run, trial_of, with_server,
