@@ -1,17 +1,12 @@
-// Fits how a deposit thins away from its vent. Its isopachs are taken to be copies of one ellipse,
-// scaled about the vent, and the one whose semi-major axis is `a` has the thickness
-//
-//     vent thickness * exp(-decay * (a / scale) ^ exponent)
-//
-// The six unknowns are the vent thickness, the decay, the exponent, and the ellipse's bearing,
-// offset and width. They minimize the squared error in the logarithm of the pits' thicknesses.
+// Fits the model of how a deposit thins to its pits.
 import math { pi, tau }
-import extra/dual { Dual, Elementary }
+import extra/dual { Dual }
 import ./bearing { Bearing }
 import ./direction { Candidate }
 import ./ellipses { Reach, Shape }
 import ./least_squares { Estimate }
 import ./measures { Contours, Millimeters, Position, Sample, Thickness, max_distance_m }
+import ./model { Model, Point, Unknowns, angle_place, unknown_count }
 import ./sides
 
 pub type Thinning {
@@ -39,6 +34,8 @@ pub fn Thinning.error_at(self, vent: Position, sample: Sample) -> F64 {
 
 // Returns the fit's thickness at a position, or none if that's over 1 km.
 pub fn Thinning.thickness_at(self, vent: Position, position: Position) -> Thickness? {
+  // A pit of 1 mm has a logarithm of zero, so the error there is the logarithm of the fit's own
+  // thickness. That leaves the model with one formula, which is the one that was fitted.
   millimeters = @error_at(vent, Sample { position, thickness_mm: 1 }).exp()
   Thickness.of(try Millimeters.from_float(millimeters, :half_even))
 }
@@ -78,16 +75,10 @@ pub fn Thinning.extents(self, chosen: Contours) -> List<Extent> {
 fn Thinning.extent(self, thickness: Thickness) -> Extent {
   require thickness > 0
 
-  fall = @model.log_vent_thickness - log_of(thickness)
-  if fall <= 0.0 { return :too_thick }
-  reach_m = @scale_m * (fall / @model.decay).pow(1.0 / @model.exponent)
+  reach_m = @scale_m * (model.semi_major(@model, thickness) else return :too_thick)
   :reaches(reach_m.round().to_int(low: 0, high: max_distance_m) else return :too_wide)
 }
 
-const unknown_count = 6
-const bearing_unknown = 0
-const offset_unknown = 4
-type Unknowns = [F64; unknown_count]
 type Slope = Dual<F64, unknown_count>
 type Minimum = Estimate<unknown_count>
 
@@ -97,6 +88,13 @@ const start_count = 8
 // With up to this many pits, it also starts from more shapes. More pits seldom leave a minimum that
 // only those reach, and take longer to fit.
 const max_few_points = 30
+
+// These are unknowns, which the model maps to the shares of the semi-major axis that are given
+// here.
+const narrow_width = -1.5  // 0.07
+const wide_width = 0.5     // 0.74
+const small_offset = -1.0  // 0.12
+const large_offset = 1.5   // 0.94
 
 // How hard the search is drawn to a moderate decay and shape. It's enough to keep the answer finite
 // when the pits are all in one spot or one line, and too little to matter when they're spread out.
@@ -120,7 +118,7 @@ pub fn fit(vent: Position, samples: [Sample]) -> Thinning {
     if 900 < (result.bearing - toward).abs() < 2_700 { result.bearing_error == 1_800 }
   }
 
-  scale_m = typical_distance_m(vent, samples)
+  scale_m = model.typical_distance_m(vent, samples)
   points = samples.map(sample => Point(vent, scale_m, sample))
   side = sides.pits_side(vent, samples)
   minima = search(points, side)
@@ -148,7 +146,7 @@ pub fn fit(vent: Position, samples: [Sample]) -> Thinning {
   reported = found[chosen]
 
   points_away = sides.points_away(bearing_of(reported), side)
-  model = Model.from_unknowns(reported.unknowns)
+  fitted = Model.from_unknowns(unknowns_of(reported))
   Thinning {
     bearing: bearing_of(reported),
     bearing_error: if points_away and sides.is_one_sided(vent, samples) {
@@ -156,40 +154,54 @@ pub fn fit(vent: Position, samples: [Sample]) -> Thinning {
     } else {
       max(bearing_error(reported, closest, minima, deviation), spread)
     },
-    shape: Shape { offset: thousandths(model.offset), width: thousandths(model.width) },
+    shape: model.shape(fitted),
     misfit: (candidates[chosen].squared_error / F64(points.size)).sqrt(),
     squared_error: candidates[chosen].squared_error,
     scatter: deviation,
-    model,
+    model: fitted,
     scale_m,
   }
 }
 
 fn search(points: [Point], side: Bearing?) -> List<Minimum> {
-  mean = points.sum(point => point.log_thickness) / F64(points.size)
+  moderate = moderate_start(points)
   var minima = List.filled_by(start_count, i => {
-    descend([tau * F64(i) / F64(start_count), mean + 1.0, 0.0, 0.0, 0.0, 0.0], points)
+    descend(Unknowns { ..moderate, angle: tau * F64(i) / F64(start_count) }, points)
   })
 
   // A narrow plume can only be reached from close to its axis, and its pits lie along that. The
   // bearing is held until the rest has settled, or the first steps would swing it away.
   if side is some(toward) {
-    narrow = [bearing.to_radians(toward), mean + 1.0, 0.0, 0.0, 0.0, -1.5]  // A width of 0.07.
-    minima.push(descend(descend_at_bearing(narrow, points).unknowns, points))
+    narrow = Unknowns { ..moderate, angle: bearing.to_radians(toward), width: narrow_width }
+    minima.push(descend(unknowns_of(descend_at_bearing(narrow, points)), points))
   }
 
   // A few pits can also fit a plume that's blown far off the vent, whether it's narrow or wide.
   if points.size <= max_few_points {
-    for width in [-1.5, 0.5] {  // Widths of 0.07 and 0.74, each with an offset of 0.94.
+    for width in [narrow_width, wide_width] {
       for i in 0..start_count {
         angle = tau * (F64(i) + 0.5) / F64(start_count)
-        other = descend([angle, mean + 1.0, 0.0, 0.0, 1.5, width], points)
+        other = descend(Unknowns { ..moderate, angle, offset: large_offset, width }, points)
         if not minima.any(known => repeats(other, known)) { minima.push(other) }
       }
     }
   }
 
   minima
+}
+
+// A deposit of moderate shape that's blown north. It thins by a factor of e from the vent to the
+// pits' typical distance, where it has their mean thickness.
+fn moderate_start(points: [Point]) -> Unknowns<F64> {
+  mean = points.sum(point => point.log_thickness) / F64(points.size)
+  Unknowns {
+    angle: 0.0,
+    log_vent_thickness: mean + 1.0,
+    log_decay: 0.0,
+    exponent: 0.0,
+    offset: 0.0,
+    width: 0.0,
+  }
 }
 
 // Whether `other` points the same way and is no better, except by where its search happened to
@@ -201,23 +213,18 @@ fn repeats(other: Minimum, known: Minimum) -> Bool {
 
 // Returns a start that's a minimum turned to the pits' side. It's also nearly centered on the vent,
 // where a turn changes it least, or the search would sometimes swing straight back.
-fn turned(away: Minimum, side: Bearing) -> Unknowns {
-  var start = copy away.unknowns
-  start[bearing_unknown] = bearing.to_radians(side)
-  start[offset_unknown] = -1.0  // About an eighth of the semi-major axis.
-  start
+fn turned(away: Minimum, side: Bearing) -> Unknowns<F64> {
+  Unknowns { ..unknowns_of(away), angle: bearing.to_radians(side), offset: small_offset }
 }
 
-fn descend(start: Unknowns, points: [Point]) -> Minimum {
-  least_squares.minimize(start, unknowns => residuals(unknowns, points))
+fn descend(start: Unknowns<F64>, points: [Point]) -> Minimum {
+  least_squares.minimize(start.to_array(), array => residuals(Unknowns.from_array(array), points))
 }
 
 // This keeps the start's bearing. The pits don't settle it, so its error is half a turn.
-fn descend_at_bearing(start: Unknowns, points: [Point]) -> Minimum {
-  least_squares.minimize(start, unknowns => {
-    var held = copy unknowns
-    held[bearing_unknown] = Slope(start[bearing_unknown])
-    residuals(held, points)
+fn descend_at_bearing(start: Unknowns<F64>, points: [Point]) -> Minimum {
+  least_squares.minimize(start.to_array(), array => {
+    residuals(Unknowns { ..Unknowns.from_array(array), angle: Slope(start.angle) }, points)
   })
 }
 
@@ -229,19 +236,20 @@ fn candidates_of(found: [Minimum], points: [Point]) -> List<Candidate> {
 }
 
 // The bearing and the vent thickness have no moderate value, so they get no prior.
-fn residuals(unknowns: [Slope; unknown_count], points: [Point]) -> List<Slope> {
-  priors = unknowns[2..].map(unknown => unknown * prior_weight)
+fn residuals(unknowns: Unknowns<Slope>, points: [Point]) -> List<Slope> {
+  pulled = [unknowns.log_decay, unknowns.exponent, unknowns.offset, unknowns.width]
+  priors = pulled.map(unknown => unknown * prior_weight)
   Model.from_unknowns(unknowns).errors(points) + priors
 }
 
 // Unlike a minimum's `sum_of_squares`, this leaves out the priors.
 fn squared_error(minimum: Minimum, points: [Point]) -> F64 {
-  Model.from_unknowns(minimum.unknowns).errors(points).sum(error => error * error)
+  Model.from_unknowns(unknowns_of(minimum)).errors(points).sum(error => error * error)
 }
 
-fn bearing_of(minimum: Minimum) -> Bearing {
-  bearing.from_radians(minimum.unknowns[bearing_unknown])
-}
+fn unknowns_of(minimum: Minimum) -> Unknowns<F64> { Unknowns.from_array(minimum.unknowns) }
+
+fn bearing_of(minimum: Minimum) -> Bearing { bearing.from_radians(unknowns_of(minimum).angle) }
 
 // Estimates the standard deviation of a pit's logarithm of thickness.
 fn noise(total_squared_error: F64, point_count: Int) -> F64 {
@@ -251,79 +259,13 @@ fn noise(total_squared_error: F64, point_count: Int) -> F64 {
 // The variance only describes the reported minimum's surroundings. With few pits, or a line or a
 // fan of them, another bearing may fit almost as well or better, and the error has to reach it too.
 fn bearing_error(reported: Minimum, closest: Minimum, minima: [Minimum], deviation: F64) -> Int {
-  local = deviation * reported.variance(bearing_unknown).sqrt()
+  local = deviation * reported.variance(angle_place).sqrt()
   var radians = if local < pi { local } else { pi }  // A NaN gives half a turn too.
   for rival in minima {
     if rival.sum_of_squares > closest.sum_of_squares + (2.0 * deviation).powi(2) { continue }
-    turn = rival.unknowns[bearing_unknown] - reported.unknowns[bearing_unknown]
+    turn = unknowns_of(rival).angle - unknowns_of(reported).angle
     radians = max(radians, turn.cos().acos())
   }
 
   bearing.tenths(radians)
-}
-
-// ## The model
-
-// A sample, placed from the vent in units of the scale, so that the search works alike at any size.
-data Point { east: F64, north: F64, log_thickness: F64 }
-
-fn Point.new(vent: Position, scale_m: F64, sample: Sample) -> Point {
-  Point {
-    east: F64(sample.position.easting_m - vent.easting_m) / scale_m,
-    north: F64(sample.position.northing_m - vent.northing_m) / scale_m,
-    log_thickness: log_of(sample.thickness_mm),
-  }
-}
-
-// It's at least a meter, since every pit may be at the vent.
-fn typical_distance_m(vent: Position, samples: [Sample]) -> F64 {
-  total =
-    samples.map(sample => Point(vent, 1.0, sample)).sum(point => point.east.hypot(point.north))
-  max(total / F64(samples.size), 1.0)
-}
-
-// `angle` is the bearing in radians. `offset` and `width` are shares of the semi-major axis.
-data Model<T> { angle: T, log_vent_thickness: T, decay: T, exponent: T, offset: T, width: T }
-
-// Any unknowns give a deposit that thins outward, with the vent inside every isopach. So the search
-// needs no constraints.
-fn Model.from_unknowns<T: Elementary>(unknowns: [T; unknown_count]) -> Model<T> {
-  [angle, log_vent_thickness, log_decay, exponent, offset, width] = unknowns
-  Model {
-    angle,
-    log_vent_thickness,
-    decay: log_decay.exp(),
-    exponent: between(0.2, 2.2, exponent),
-    offset: between(0.0, 0.99, offset),
-    width: between(0.02, 1.0, width),
-  }
-}
-
-// Maps all numbers smoothly into a range, with zero at its middle.
-fn between<T: Elementary>(low: F64, high: F64, free: T) -> T {
-  (free.tanh() + 1.0) * ((high - low) / 2.0) + low
-}
-
-// Returns how far the model is from each point, in the logarithm of thickness.
-fn Model.errors<T: Elementary>(self, points: [Point]) -> List<T> {
-  (sin, cos) = @angle.sin_cos()
-  squeeze = 1.0 - @offset * @offset
-  stretch = squeeze / (@width * @width)
-  points.map(point => {
-    at_vent = @log_vent_thickness - point.log_thickness
-    if point.east == 0.0 and point.north == 0.0 { return at_vent }  // The root has no slope here.
-
-    along = sin * point.east + cos * point.north
-    across = cos * point.east - sin * point.north
-
-    // This solves (along - offset * a)^2 + (across / width)^2 = a^2 for the point's isopach.
-    semi_major = ((along * along + stretch * across * across).sqrt() - @offset * along) / squeeze
-    at_vent - @decay * (semi_major.ln() * @exponent).exp()
-  })
-}
-
-fn log_of(thickness: Thickness) -> F64 { F64(thickness).ln() }
-
-fn thousandths(share: F64) -> Int {
-  (share * 1_000.0).round().to_int() else panic("a fit's shape is finite")
 }

@@ -116,18 +116,30 @@ test "pits that are clear give the true direction, though most are upwind" (
 // and also tries each shape with its bearing tied to the pits' side. It returns each fit's bearing,
 // with how much its squared error exceeds the closest fit's, in squares of one pit's scatter.
 fn rivals(samples: [Sample]) -> List<(Bearing, F64)> {
-  points = samples.map(sample => Point(vent, typical_distance_m(vent, samples), sample))
+  points = samples.map(sample => Point(vent, model.typical_distance_m(vent, samples), sample))
   mean = points.sum(point => point.log_thickness) / F64(points.size)
   side = bearing.to_radians(mean_direction(samples))
   var minima = List<Minimum>()
   for (offset, width) in [(-1.0, 0.5), (-1.0, -1.0), (1.0, -1.0), (1.0, 0.5)] {
-    for hour in 0..12 {
-      start = [tau * F64(hour) / 12.0, mean + 2.0, 0.7, 0.0, offset, width]
-      minima.push(least_squares.minimize(start, unknowns => residuals(unknowns, points)))
+    at_side = Unknowns {
+      angle: side,
+      log_vent_thickness: mean + 2.0,
+      log_decay: 0.7,
+      exponent: 0.0,
+      offset,
+      width,
     }
 
-    minima.push(least_squares.minimize([side, mean + 2.0, 0.7, 0.0, offset, width], unknowns => {
-      residuals(unknowns, points) + [(unknowns[0] - side) * 1e4]
+    for hour in 0..12 {
+      start = Unknowns { ..at_side, angle: tau * F64(hour) / 12.0 }.to_array()
+      minima.push(
+        least_squares.minimize(start, array => residuals(Unknowns.from_array(array), points))
+      )
+    }
+
+    minima.push(least_squares.minimize(at_side.to_array(), array => {
+      unknowns = Unknowns.from_array(array)
+      residuals(unknowns, points) + [(unknowns.angle - side) * 1e4]
     }))
   }
 
@@ -136,7 +148,7 @@ fn rivals(samples: [Sample]) -> List<(Bearing, F64)> {
   variance = max(least / F64(max(samples.size - 6, 1)), 0.04)
   minima.map(
     minimum => (
-      bearing.from_radians(minimum.unknowns[0]),
+      bearing.from_radians(minimum.unknowns[angle_place]),
       (squared_error(minimum, points) - least) / variance,
     )
   )
@@ -208,7 +220,7 @@ test "with few pits, the error seldom falls short of a direction that's about as
 
 test "more starts that only find the same fit again add nothing" {
   samples = Truth { degrees: 60.0 }.dig(max_few_points, 0.2)
-  points = samples.map(sample => Point(vent, typical_distance_m(vent, samples), sample))
+  points = samples.map(sample => Point(vent, model.typical_distance_m(vent, samples), sample))
   expect search(points, none).size == start_count
 }
 
@@ -392,8 +404,8 @@ test "any pits give a fit, and the same one again" (
 // By default it's 1000.005 mm thick at the vent, and e times thinner, or 367.881 mm, at 20,000 km.
 fn wide_deposit(exponent: F64 = 1.0, vent_mm: F64 = 1_000.005) -> Thinning {
   found = fit(vent, [sample_at(0.0, 0.0, 1.0)])
-  model = Model { ..found.model, log_vent_thickness: vent_mm.ln(), decay: 1.0, exponent }
-  Thinning { ..found, model, scale_m: 20_000_000.0 }
+  wide = Model { ..found.model, log_vent_thickness: vent_mm.ln(), decay: 1.0, exponent }
+  Thinning { ..found, model: wide, scale_m: 20_000_000.0 }
 }
 
 test "isopachs end at the vent's thickness, and at 20,000 km" {
