@@ -2,8 +2,9 @@
 import json { Json }
 import ./bearing { Bearing }
 import ./ellipses { Ellipse, Meters, lies_inside }
+import ./extents { Extent, extents_of }
 import ./measures { Contours, Position, Sample, Thickness }
-import ./thinning { Extent, Thinning }
+import ./thinning { Thinning }
 
 // An extrapolated contour is thicker or thinner than every pit that contributed, or reaches over
 // twice as far from the vent as any. The last two kinds have no ellipse.
@@ -58,7 +59,7 @@ pub fn draw(
 
   // Each ellipse is the fit's shape at the fit's reach, and is centered on the fit's axis.
   claim every i, contour in result {
-    match fitted.extents(chosen)[i] {
+    match extents_of(fitted, chosen)[i] {
       :too_thick => contour.kind is :too_thick and contour.center is none
       :too_wide => contour.kind is :too_wide and contour.center is none
       :reaches(reach_m) => contour.ellipse is some(ellipse)
@@ -77,7 +78,7 @@ pub fn draw(
     }
   }
 
-  extents = fitted.extents(chosen)
+  extents = extents_of(fitted, chosen)
   nested = ellipses.nest(fitted.shape, extents.map(extent => extent.reach()))
   List.filled_by(chosen.size, i => Contour {
     thickness_mm: chosen[i],

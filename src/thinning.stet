@@ -3,9 +3,9 @@ import math { pi, tau }
 import extra/dual { Dual }
 import ./bearing { Bearing }
 import ./direction { Candidate }
-import ./ellipses { Reach, Shape }
+import ./ellipses { Shape }
 import ./least_squares { Estimate }
-import ./measures { Contours, Millimeters, Position, Sample, Thickness, max_distance_m }
+import ./measures { Millimeters, Position, Sample, Thickness }
 import ./model { Model, Point, Unknowns, angle_place, unknown_count }
 import ./sides
 
@@ -40,43 +40,12 @@ pub fn Thinning.thickness_at(self, vent: Position, position: Position) -> Thickn
   Thickness.of(try Millimeters.from_float(millimeters, :half_even))
 }
 
-pub type Extent = reaches(Reach) | too_thick | too_wide
-
-pub fn Extent.reach(self) -> Reach? {
-  if self is :reaches(reach) { reach } else { none }
-}
-
-// The order that the cases come in, as a deposit thins.
-pub table rank(extent: Extent) -> Int {
-  :too_thick  => 0
-  :reaches(_) => 1
-  :too_wide   => 2
-}
-
-// Returns each contour's extent. The formula puts them in order, but that rests on how `ln` and
-// `pow` round, so one that would fall back to an earlier case repeats the last instead.
-pub fn Thinning.extents(self, chosen: Contours) -> List<Extent> {
-  claim result.size == chosen.size
-  claim every j in 0..result.size, i in 0..j { rank(result[i]) <= rank(result[j]) }
-  claim every i in 0..result.size {
-    own = @extent(chosen[i])
-    result[i] == if i > 0 and rank(own) < rank(result[i - 1]) { result[i - 1] } else { own }
-  }
-
-  var extents = chosen.map(thickness => @extent(thickness))
-  for i in 1..extents.size {
-    if rank(extents[i]) < rank(extents[i - 1]) { extents[i] = extents[i - 1] }
-  }
-
-  extents
-}
-
-// Returns how far the isopach of this thickness reaches, or why there's none.
-fn Thinning.extent(self, thickness: Thickness) -> Extent {
+// Returns the semi-major axis of the isopach of this thickness, or none if the fit is nowhere
+// thicker than that.
+pub fn Thinning.semi_major_m(self, thickness: Thickness) -> F64? {
   require thickness > 0
 
-  reach_m = @scale_m * (model.semi_major(@model, thickness) else return :too_thick)
-  :reaches(reach_m.round().to_int(low: 0, high: max_distance_m) else return :too_wide)
+  @scale_m * (try model.semi_major(@model, thickness))
 }
 
 type Slope = Dual<F64, unknown_count>

@@ -1,4 +1,5 @@
 import random
+import ./extents { extent_of }
 import ./made_up { Truth, above_zero, any_truth, mean_direction, sample_at, tenths_apart, vent }
 
 test "exact pits give back the deposit, whichever way the wind blew" {
@@ -10,8 +11,8 @@ test "exact pits give back the deposit, whichever way the wind blew" {
   expect (F64(found.shape.width) - width * 1_000.0).abs() <= 5.0
 
   // 2 m divided by e.
-  expect found.extent(735.76) is :reaches(reach_m) and (reach_m - 4_000).abs() <= 40
-  expect found.extent(2_200) is :too_thick
+  expect extent_of(found, 735.76) is :reaches(reach_m) and (reach_m - 4_000).abs() <= 40
+  expect extent_of(found, 2_200) is :too_thick
 }
 
 // The true deposit's squared error is under 0.02, and the priors are worth under 0.2. The seeds are
@@ -382,12 +383,7 @@ test "a narrow plume's axis is found, though it lies between two of the evenly s
   expect tenths_apart(found.bearing, 675) <= 5 and found.misfit < 0.03
 }
 
-test "a deposit that doesn't thin has no room on Earth for a thin isopach" {
-  flat = Truth { degrees: 0.0 }.dig(30, 0.0).map(sample => Sample { ..sample, thickness_mm: 50 })
-  expect fit(vent, flat).extent(0.01) is :too_wide
-}
-
-type Samples = List<Sample> where 1 <= it.size <= 12
+pub type Samples = List<Sample> where 1 <= it.size <= 12
 
 test "any pits give a fit, and the same one again" (
   any_vent: Position,
@@ -398,39 +394,14 @@ test "any pits give a fit, and the same one again" (
   found = fit(any_vent, samples)
   expect found.misfit >= 0.0 and 0 <= found.bearing_error <= 1_800 and found.model.decay > 0.0
   expect fit(any_vent, samples) == found
-  if contour > 0 { _ = found.extent(contour) }
+  if contour > 0 { _ = extent_of(found, contour) }
 }
 
 // By default it's 1000.005 mm thick at the vent, and e times thinner, or 367.881 mm, at 20,000 km.
-fn wide_deposit(exponent: F64 = 1.0, vent_mm: F64 = 1_000.005) -> Thinning {
+pub fn wide_deposit(exponent: F64 = 1.0, vent_mm: F64 = 1_000.005) -> Thinning {
   found = fit(vent, [sample_at(0.0, 0.0, 1.0)])
   wide = Model { ..found.model, log_vent_thickness: vent_mm.ln(), decay: 1.0, exponent }
   Thinning { ..found, model: wide, scale_m: 20_000_000.0 }
-}
-
-test "isopachs end at the vent's thickness, and at 20,000 km" {
-  found = wide_deposit()
-  expect found.extent(1_000.01) is :too_thick and found.extent(1_000) == :reaches(100)
-  expect found.extent(367.89) == :reaches(19_999_526) and found.extent(367.88) is :too_wide
-}
-
-test "a contour's extent doesn't depend on which others are chosen" (
-  any_vent: Position,
-  drawn: Samples,
-) {
-  samples = above_zero(drawn, least: 0.02)
-  found = fit(any_vent, samples)
-  for sample in samples {
-    chosen: Contours = [sample.thickness_mm, sample.thickness_mm - 0.01]
-    expect found.extents(chosen) == chosen.map(thickness => found.extent(thickness))
-  }
-}
-
-test "a formula that's out of order still leaves no gap among the extents" {
-  // With this exponent, the thinner an isopach is, the less far it reaches.
-  found = wide_deposit(exponent: -1.0)
-  expect found.extent(500) is :too_wide and found.extent(100) is :reaches(_)
-  expect found.extents([2_000, 500, 100]) == [:too_thick, :too_wide, :too_wide]
 }
 
 test "a fit has the true deposit's thickness between its pits, and at the vent" {
