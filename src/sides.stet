@@ -2,7 +2,7 @@
 // fit a wind either way about equally well. People dig where the ash fell, so their side settles
 // it.
 import ./bearing { Bearing }
-import ./direction { Candidate }
+import ./candidates { Candidate, Found }
 import ./measures { Position, Sample, max_distance_m }
 
 part proofs/sides
@@ -27,36 +27,34 @@ spec fn is_on_side(candidate: Candidate, side: Bearing?) -> Bool {
   side is some(toward) and not 900 < (candidate.bearing - toward).abs() < 2_700
 }
 
-// Returns a position in `found`, as `closest` is. `scatter` is one pit's.
-pub fn choose(found: [Candidate], closest: Size, side: Bearing?, scatter: F64) -> Size {
-  require closest < found.size, scatter >= 0.0
-
-  spec about_as_good = found[closest].squared_error + scatter * scatter
-  claim result < found.size
+// Returns the place of the candidate to report.
+pub fn choose(found: Found, side: Bearing?) -> Size {
+  spec fits = found.candidates
+  spec about_as_good = fits[found.closest].squared_error + found.scatter * found.scatter
+  claim result < fits.size
 
   // If a fit on the pits' side is about as good as the closest, the axis is on their side.
-  claim if any fit in found { is_on_side(fit, side) and fit.squared_error <= about_as_good } {
-    is_on_side(found[result], side)
+  claim if any fit in fits { is_on_side(fit, side) and fit.squared_error <= about_as_good } {
+    is_on_side(fits[result], side)
   }
 
   // Their side never wins with a fit that's clearly worse.
-  claim result == closest or found[result].squared_error <= about_as_good
+  claim result == found.closest or fits[result].squared_error <= about_as_good
 
   // The closest is only passed over if it points away, and for the best fit that doesn't.
-  claim if result != closest {
-    not is_on_side(found[closest], side)
-      and is_on_side(found[result], side)
-      and every fit in found {
-        if is_on_side(fit, side) { found[result].squared_error <= fit.squared_error }
+  claim if result != found.closest {
+    not is_on_side(fits[found.closest], side)
+      and is_on_side(fits[result], side)
+      and every fit in fits {
+        if is_on_side(fit, side) { fits[result].squared_error <= fit.squared_error }
       }
   }
 
-  limit = found[closest].squared_error + scatter * scatter
-  var at = closest
-  if points_away(found[closest].bearing, side) {
-    for i, fit in found {
-      if points_away(fit.bearing, side) or fit.squared_error > limit { continue }
-      if at == closest or fit.squared_error < found[at].squared_error { at = i }
+  var at = found.closest
+  if points_away(found.closest_fit().bearing, side) {
+    for i, fit in found.candidates {
+      if points_away(fit.bearing, side) or not found.is_about_as_good(fit) { continue }
+      if at == found.closest or fit.squared_error < found.candidates[at].squared_error { at = i }
     }
   }
 

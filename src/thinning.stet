@@ -1,17 +1,20 @@
 // Fits the model of how a deposit thins to its pits.
-import math { pi, tau }
+import math { tau }
 import extra/dual { Dual }
 import ./bearing { Bearing }
-import ./direction { Candidate }
+import ./candidates { Candidate, Found }
 import ./ellipses { Shape }
 import ./least_squares { Estimate }
 import ./measures { Millimeters, Position, Sample, Thickness }
 import ./model { Model, Point, Unknowns, angle_place, unknown_count }
 import ./sides
+import ./uncertainty
 
 pub type Thinning {
   pub readonly bearing: Bearing,
-  // One standard error, in tenths of a degree. It's 1800 if the pits say nothing of the direction.
+  // In tenths of a degree. It's one standard error, or more if that's needed to reach a rival fit.
+  // It's 1800 if nothing settles the bearing, a rival points the opposite way, or the axis points
+  // away from a one-sided survey.
   pub readonly bearing_error: Int,
   pub readonly shape: Shape,
   // The root mean square of the pits' errors in the logarithm of thickness.
@@ -69,17 +72,14 @@ const large_offset = 1.5   // 0.94
 // when the pits are all in one spot or one line, and too little to matter when they're spread out.
 const prior_weight = 0.1
 
-// A few pits can fit well by luck, so the bearing's error takes each to be at least 20% off.
-const min_noise = 0.2
-
 pub fn fit(vent: Position, samples: [Sample]) -> Thinning {
   require not samples.is_empty() and samples.all(sample => sample.thickness_mm > 0)
 
-  claim last sides.choose(found, closest, side, scatter) returned at
+  claim last sides.choose(found, side) returned at
     and side == sides.pits_side(vent, samples)
-    and at < found.size
-    and result.bearing == found[at].bearing
-    and direction.reaches_rivals(result.bearing_error, found, closest, at, scatter)
+    and at < found.candidates.size
+    and result.bearing == found.candidates[at].bearing
+    and uncertainty.reaches_close_rivals(result.bearing_error, found, at)
 
   // An axis that points away from a one-sided survey never looks sure.
   claim if sides.lie_beyond_some_line(vent, samples)
@@ -90,49 +90,53 @@ pub fn fit(vent: Position, samples: [Sample]) -> Thinning {
   scale_m = model.typical_distance_m(vent, samples)
   points = samples.map(sample => Point(vent, scale_m, sample))
   side = sides.pits_side(vent, samples)
-  minima = search(points, side)
-  closest_at =
-    minima.find_min_by(minimum => minimum.sum_of_squares) else panic("there are several starts")
-  closest = minima[closest_at]
-  deviation = noise(squared_error(closest, points), points.size)
-
-  var found = copy minima
-  if side is some(toward) and sides.points_away(bearing_of(closest), side) {
-    // In a narrow fan, every one of `search`'s starts can end up pointing away from the pits.
-    start = turned(closest, toward)
-    found.push(descend(start, points))
-
-    // Pits in a line fit any bearing alike, so the priors alone may keep every minimum off their
-    // side. The fit that points straight at them is then as good as any.
-    if sides.choose(candidates_of(found, points), closest_at, side, deviation) == closest_at {
-      found.push(descend_at_bearing(start, points))
-    }
-  }
-
-  candidates = candidates_of(found, points)
-  chosen = sides.choose(candidates, closest_at, side, deviation)
-  spread = direction.spread(candidates, closest_at, chosen, deviation)
-  reported = found[chosen]
-
-  points_away = sides.points_away(bearing_of(reported), side)
-  fitted = Model.from_unknowns(unknowns_of(reported))
+  found = find_candidates(points, side)
+  chosen = sides.choose(found, side)
+  reported = found.candidates[chosen]
+  fitted = Model.from_unknowns(reported.unknowns)
   Thinning {
-    bearing: bearing_of(reported),
-    bearing_error: if points_away and sides.is_one_sided(vent, samples) {
-      bearing.half_turn
-    } else {
-      max(bearing_error(reported, closest, minima, deviation), spread)
-    },
+    bearing: reported.bearing,
+    bearing_error: uncertainty.bearing_error(found, chosen, side, vent, samples),
     shape: model.shape(fitted),
-    misfit: (candidates[chosen].squared_error / F64(points.size)).sqrt(),
-    squared_error: candidates[chosen].squared_error,
-    scatter: deviation,
+    misfit: (reported.squared_error / F64(points.size)).sqrt(),
+    squared_error: reported.squared_error,
+    scatter: found.scatter,
     model: fitted,
     scale_m,
   }
 }
 
-fn search(points: [Point], side: Bearing?) -> List<Minimum> {
+// `side` is the pits' side.
+fn find_candidates(points: [Point], side: Bearing?) -> Found {
+  first = first_minima(points, side).map(minimum => candidate_of(minimum, points, is_retry: false))
+  var found = Found(first, points.size)
+  if side is some(toward) and sides.points_away(found.closest_fit().bearing, side) {
+    retry_on_side(edit found, toward, points)
+  }
+
+  found
+}
+
+// The closest fit points away from the pits, so this looks harder for one that doesn't.
+fn retry_on_side(edit found: Found, side: Bearing, points: [Point]) {
+  // In a narrow fan, every first start can end up pointing away. This one is the closest fit,
+  // turned to the pits' side. It's also nearly centered on the vent, where a turn changes it least,
+  // or the search would sometimes swing straight back.
+  start = Unknowns {
+    ..found.closest_fit().unknowns,
+    angle: bearing.to_radians(side),
+    offset: small_offset,
+  }
+
+  found.candidates.push(candidate_of(descend(start, points), points, is_retry: true))
+  if sides.choose(found, side) != found.closest { return }
+
+  // Pits in a line fit any bearing alike, so the priors alone may keep every minimum off their
+  // side. The fit that points straight at them is then as good as any.
+  found.candidates.push(candidate_of(descend_at_bearing(start, points), points, is_retry: true))
+}
+
+fn first_minima(points: [Point], side: Bearing?) -> List<Minimum> {
   moderate = moderate_start(points)
   var minima = List.filled_by(start_count, i => {
     descend(Unknowns { ..moderate, angle: tau * F64(i) / F64(start_count) }, points)
@@ -180,12 +184,6 @@ fn repeats(other: Minimum, known: Minimum) -> Bool {
     and other.sum_of_squares >= known.sum_of_squares - 1e-4
 }
 
-// Returns a start that's a minimum turned to the pits' side. It's also nearly centered on the vent,
-// where a turn changes it least, or the search would sometimes swing straight back.
-fn turned(away: Minimum, side: Bearing) -> Unknowns<F64> {
-  Unknowns { ..unknowns_of(away), angle: bearing.to_radians(side), offset: small_offset }
-}
-
 fn descend(start: Unknowns<F64>, points: [Point]) -> Minimum {
   least_squares.minimize(start.to_array(), array => residuals(Unknowns.from_array(array), points))
 }
@@ -197,11 +195,15 @@ fn descend_at_bearing(start: Unknowns<F64>, points: [Point]) -> Minimum {
   })
 }
 
-fn candidates_of(found: [Minimum], points: [Point]) -> List<Candidate> {
-  found.map(minimum => Candidate {
+fn candidate_of(minimum: Minimum, points: [Point], is_retry: Bool) -> Candidate {
+  Candidate {
+    unknowns: unknowns_of(minimum),
     bearing: bearing_of(minimum),
     squared_error: squared_error(minimum, points),
-  })
+    error_with_priors: minimum.sum_of_squares,
+    angle_variance: minimum.variance(angle_place),
+    is_retry,
+  }
 }
 
 // The bearing and the vent thickness have no moderate value, so they get no prior.
@@ -219,22 +221,3 @@ fn squared_error(minimum: Minimum, points: [Point]) -> F64 {
 fn unknowns_of(minimum: Minimum) -> Unknowns<F64> { Unknowns.from_array(minimum.unknowns) }
 
 fn bearing_of(minimum: Minimum) -> Bearing { bearing.from_radians(unknowns_of(minimum).angle) }
-
-// Estimates the standard deviation of a pit's logarithm of thickness.
-fn noise(total_squared_error: F64, point_count: Int) -> F64 {
-  max((total_squared_error / F64(max(point_count - unknown_count, 1))).sqrt(), min_noise)
-}
-
-// The variance only describes the reported minimum's surroundings. With few pits, or a line or a
-// fan of them, another bearing may fit almost as well or better, and the error has to reach it too.
-fn bearing_error(reported: Minimum, closest: Minimum, minima: [Minimum], deviation: F64) -> Int {
-  local = deviation * reported.variance(angle_place).sqrt()
-  var radians = if local < pi { local } else { pi }  // A NaN gives half a turn too.
-  for rival in minima {
-    if rival.sum_of_squares > closest.sum_of_squares + (2.0 * deviation).powi(2) { continue }
-    turn = unknowns_of(rival).angle - unknowns_of(reported).angle
-    radians = max(radians, turn.cos().acos())
-  }
-
-  bearing.tenths(radians)
-}

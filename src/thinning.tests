@@ -222,7 +222,7 @@ test "with few pits, the error seldom falls short of a direction that's about as
 test "more starts that only find the same fit again add nothing" {
   samples = Truth { degrees: 60.0 }.dig(max_few_points, 0.2)
   points = samples.map(sample => Point(vent, model.typical_distance_m(vent, samples), sample))
-  expect search(points, none).size == start_count
+  expect first_minima(points, none).size == start_count
 }
 
 test "where the search misses a minimum on the pits' side, the axis is still on that side" {
